@@ -1,0 +1,101 @@
+// The machine: wheels, their pins, and what they play. Beats and notches count from 0 in the code,
+// and from 1 in all that the player reads and types.
+
+pub const smallest_wheel = 2
+pub const largest_wheel = 12
+
+pub type Drum = bass | snare | cymbal
+pub type Action = strike | muffle
+pub type WheelSize = Int where smallest_wheel <= it <= largest_wheel
+
+// There's one wheel of each size, and each of its notches has a hole for each drum.
+pub data Hole { drum: Drum, size: WheelSize, notch: Int } where 0 <= notch < size
+
+pub data Pin { action: Action, hole: Hole }
+
+// Whether this pin comes round to the drum on this beat.
+pub fn Pin.meets(self, drum: Drum, beat: Size) -> Bool {
+  @hole.drum == drum and beat % @hole.size == @hole.notch
+}
+
+pub type Wheels { pub readonly pins: List<Pin> }
+  // A hole holds one pin.
+  claim every i in 0..@pins.size {
+    every j in 0..i { @pins[i].hole != @pins[j].hole }
+  }
+
+pub fn Wheels.new() -> Wheels {
+  claim result.pins.is_empty()
+
+  Wheels { pins: [] }
+}
+
+// Where two pins want the same hole, the later one gets it.
+pub fn Wheels.of(pins: [Pin]) -> Wheels {
+  var wheels = Wheels.new()
+  for pin in pins { wheels.put(pin) }
+  wheels
+}
+
+// Puts a pin in its hole, in place of any that's there.
+pub fn Wheels.put(edit self, pin: Pin) {
+  claim @pins.has(pin)
+  claim every other: Pin {
+    if other.hole != pin.hole { @pins.has(other) == (old @pins).has(other) }
+  }
+
+  if @pins.find_where(other => other.hole == pin.hole) is some(at) {
+    @pins[at] = pin
+  } else {
+    @pins.push(pin)
+  }
+}
+
+// Takes the pin out of a hole, or returns false if it was empty.
+pub fn Wheels.pull(edit self, hole: Hole) -> Bool {
+  claim every pin: Pin {
+    @pins.has(pin) == ((old @pins).has(pin) and pin.hole != hole)
+  }
+
+  at = @pins.find_where(pin => pin.hole == hole) else return false
+  _ = @pins.remove(at)
+  true
+}
+
+// Returns a pin that does this to the drum on this beat.
+pub fn Wheels.acting(self, action: Action, drum: Drum, beat: Size) -> Pin? {
+  @pins.first_where(pin => pin.action == action and pin.meets(drum, beat))
+}
+
+pub fn Wheels.sounds(self, drum: Drum, beat: Size) -> Bool {
+  // A muffle always overrides a strike.
+  claim every pin in @pins {
+    if pin.action == :muffle and pin.hole.drum == drum and beat % pin.hole.size == pin.hole.notch {
+      not result
+    }
+  }
+
+  // A drum sounds just when some pin reaches it, and all that do are strikes.
+  claim result
+    == (@pins.any(pin => pin.meets(drum, beat))
+      and @pins.all(pin => pin.action == :strike or not pin.meets(drum, beat)))
+
+  @acting(:strike, drum, beat) is not none and @acting(:muffle, drum, beat) is none
+}
+
+// Whether every wheel that has a pin is back at its first notch after this many beats.
+pub fn Wheels.are_in_step(self, beats: Size) -> Bool {
+  @pins.all(pin => beats % pin.hole.size == 0)
+}
+
+pub type Length = Size where it >= 1
+
+// How many beats it takes until the wheels are in step with each other, and with a loop of `length`
+// beats. That's at most 27,720 loops, since every wheel's size divides that number.
+pub fn Wheels.cycle(self, length: Length = 1) -> Length {
+  claim result % length == 0 and @are_in_step(result)
+
+  var beats: Length = length
+  while not @are_in_step(beats) { beats += length }
+  beats
+}
