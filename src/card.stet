@@ -1,0 +1,81 @@
+// The punched card, which is the rhythm to rebuild, and the judge that compares wheels with it.
+import ./wheels { Drum, Length, Wheels, repeats, same_place }
+
+data Row { bass: Bool, snare: Bool, cymbal: Bool }
+
+// One row for each beat. A card is a loop, so its first row follows its last.
+pub type Card { rows: List<Row> } where rows.size >= 1
+
+pub fn Card.length(self) -> Length { @rows.size }
+
+// The beats of the first time round.
+pub fn Card.beats(self) -> List<Size> { List.filled_by(@length(), beat => beat) }
+
+pub fn Card.plays(self, drum: Drum, beat: Size) -> Bool {
+  row = @rows[beat % @rows.size]
+  match drum {
+    :bass => row.bass
+    :snare => row.snare
+    :cymbal => row.cymbal
+  }
+}
+
+// The drums that the card plays at least once.
+pub fn Card.drums(self) -> List<Drum> {
+  Drum.all.filter(drum => @beats().any(beat => @plays(drum, beat)))
+}
+
+// The wheels play the card on this drum, however long the organ runs.
+pub spec fn agree_forever(card: Card, wheels: Wheels, drum: Drum) -> Bool {
+  every beat: Size { wheels.sounds(drum, beat) == card.plays(drum, beat) }
+}
+
+// It's enough to listen until the card and all the wheels come back into step.
+proof fn agree_after_one_cycle(card: Card, wheels: Wheels, drum: Drum, cycle: Length) {
+  require cycle % card.length() == 0, wheels.are_in_step(cycle)
+  require every beat in 0..cycle { wheels.sounds(drum, beat) == card.plays(drum, beat) }
+  claim agree_forever(card, wheels, drum)
+
+  prove every beat: Size { wheels.sounds(drum, beat) == card.plays(drum, beat) } by {
+    repeats(wheels, cycle, drum, beat)
+    same_place(beat, cycle, card.length())
+  }
+}
+
+// Punches a card with one full cycle of these wheels.
+pub fn Card.punched_by(wheels: Wheels) -> Card {
+  claim every drum: Drum { agree_forever(result, wheels, drum) }
+
+  rows = List.filled_by(wheels.cycle(), beat => Row {
+    bass: wheels.sounds(:bass, beat),
+    snare: wheels.sounds(:snare, beat),
+    cymbal: wheels.sounds(:cymbal, beat),
+  })
+
+  card = Card { rows }
+  prove every drum: Drum { agree_forever(card, wheels, drum) } by {
+    agree_after_one_cycle(card, wheels, drum, card.length())
+  }
+
+  card
+}
+
+// Returns the first beat on which the wheels get this drum wrong, or none if they never do.
+pub fn Card.first_slip(self, wheels: Wheels, drum: Drum) -> Size? {
+  claim (result is none) == agree_forever(self, wheels, drum)
+  claim if result is some(slip) { wheels.sounds(drum, slip) != @plays(drum, slip) }
+
+  cycle = wheels.cycle(@length())
+  for beat in 0..cycle {
+    if wheels.sounds(drum, beat) != @plays(drum, beat) { return beat }
+  }
+
+  proof agree_after_one_cycle(self, wheels, drum, cycle)
+  none
+}
+
+pub fn Card.is_played_by(self, wheels: Wheels) -> Bool {
+  claim result == every drum: Drum { agree_forever(self, wheels, drum) }
+
+  Drum.all.all(drum => @first_slip(wheels, drum) is none)
+}
