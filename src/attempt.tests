@@ -1,0 +1,48 @@
+import ./helpers { muffle, strike }
+
+// The solution has two pins, and the budget is three.
+fn small_attempt() -> Attempt {
+  Attempt.new(Puzzle.new(Wheels.of([strike(:snare, 2, 2), muffle(:snare, 5, 1)]), 1))
+}
+
+test "the known solution wins, and a pin too many spoils it" {
+  var attempt = small_attempt()
+  attempt.place([strike(:snare, 2, 2)])
+  expect not attempt.is_won()
+  attempt.place([muffle(:snare, 5, 1)])
+  expect attempt.is_won()
+  attempt.place([strike(:bass, 12, 12)])
+  expect not attempt.is_won()
+}
+
+test "the budget holds, but a pin can be swapped when it's all spent" {
+  var attempt = small_attempt()
+  attempt.place([strike(:bass, 4, 1), strike(:bass, 4, 2)])
+  expect attempt.place([strike(:bass, 4, 3), strike(:bass, 4, 4)]) fails :over_budget(4)
+  attempt.place([strike(:bass, 4, 3)])
+  attempt.place([muffle(:bass, 4, 1)])
+  expect attempt.wheels.pins == [muffle(:bass, 4, 1), strike(:bass, 4, 2), strike(:bass, 4, 3)]
+}
+
+test "pulling from an empty hole pulls nothing" {
+  var attempt = small_attempt()
+  pin = strike(:bass, 4, 1)
+  attempt.place([pin])
+  expect attempt.pull([pin.hole, strike(:bass, 4, 2).hole]) fails :empty_hole(_)
+  expect attempt.wheels.pins == [pin]
+}
+
+test "undo takes back whole moves, and skips those that changed nothing" {
+  var attempt = small_attempt()
+  pins: List<Pin> = [strike(:bass, 4, 1), strike(:bass, 4, 2)]
+  attempt.place(pins)
+  expect attempt.place(pins) fails :no_change
+  attempt.pull([pins[0].hole])
+  attempt.clear()
+  for left in [1, 2, 0] {
+    attempt.undo()
+    expect attempt.wheels.pins.size == left
+  }
+
+  expect attempt.undo() fails :nothing_to_undo
+}
