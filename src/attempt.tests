@@ -1,4 +1,4 @@
-import ./helpers { muffle, strike }
+import ./wheels { muffle, strike }
 
 // The solution has two pins, and the budget is three.
 fn small_attempt() -> Attempt {

@@ -1,5 +1,5 @@
-import ./helpers { muffle, rhythm, strike }
-import ./wheels { Action, Pin }
+import ./helpers { rhythm }
+import ./wheels { Action, Pin, muffle, strike }
 
 fn card_of(pins: [Pin]) -> Card { Card.punched_by(Wheels.of(pins)) }
 

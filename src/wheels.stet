@@ -13,6 +13,15 @@ pub data Hole { drum: Drum, size: WheelSize, notch: Int } where 0 <= notch < siz
 
 pub data Pin { action: Action, hole: Hole }
 
+// Short ways to write a pin, with its notch counted from 1 as the player counts it.
+pub fn strike(drum: Drum, size: WheelSize, notch: Int) -> Pin {
+  Pin { action: :strike, hole: Hole { drum, size, notch: notch - 1 } }
+}
+
+pub fn muffle(drum: Drum, size: WheelSize, notch: Int) -> Pin {
+  Pin { ..strike(drum, size, notch), action: :muffle }
+}
+
 // Whether this pin comes round to the drum on this beat.
 pub fn Pin.meets(self, drum: Drum, beat: Size) -> Bool {
   @hole.drum == drum and beat % @hole.size == @hole.notch

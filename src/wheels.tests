@@ -1,4 +1,4 @@
-import ./helpers { muffle, rhythm, strike }
+import ./helpers { rhythm }
 
 test "short cycles overlap, and each drum hears only its own pins" {
   wheels = Wheels.of([strike(:bass, 3, 1), strike(:bass, 4, 1), muffle(:snare, 2, 1)])
