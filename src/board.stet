@@ -1,0 +1,109 @@
+// Draws the card, with what the wheels play under it.
+import ./attempt { Attempt }
+import ./card { Card }
+import ./wheels { Action, Drum, Pin, WheelSize, Wheels, largest_wheel, smallest_wheel }
+
+// With these two, a line fits in 80 columns.
+const label_width = 17
+const strip_width = 60
+
+pub fn card_mark(card: Card, drum: Drum, beat: Size) -> Str {
+  if card.plays(drum, beat) { "x" } else { "." }
+}
+
+// A strike that's muffled shows as o, so that the player can see the muffle at work.
+fn organ_mark(wheels: Wheels, drum: Drum, beat: Size) -> Str {
+  claim (result == "x") == wheels.sounds(drum, beat)
+
+  if wheels.sounds(drum, beat) { return "x" }
+  if wheels.acting(:strike, drum, beat) is none { "." } else { "o" }
+}
+
+fn slip_mark(card: Card, wheels: Wheels, drum: Drum, beat: Size) -> Str {
+  if wheels.sounds(drum, beat) == card.plays(drum, beat) { " " } else { "^" }
+}
+
+table pin_mark(action: Action) -> Str {
+  :strike => "s"
+  :muffle => "m"
+}
+
+// The beats that are drawn side by side, and how many columns each gets.
+data Strip { from: Size, to: Size, cell_width: Size }
+
+fn Strip.row(self, label: Str, mark: fn(Size) -> Str) -> Text {
+  var line = label.pad_end(label_width)
+  for beat in @from..@to { line.add(mark(beat).pad_end(@cell_width)) }
+  line.trim_end()
+}
+
+// Numbers every beat if there's room, or else every fifth or tenth. A number starts over its beat.
+fn Strip.ruler(self) -> Text {
+  widest = "{@to}".size
+  step = if widest < @cell_width { 1 } else if widest < 5 * @cell_width { 5 } else { 10 }
+  var line = "beat".pad_end(label_width)
+  for beat in @from..@to by step { line.add("{beat + 1}".pad_end(step * @cell_width)) }
+  line.trim_end()
+}
+
+// The card's row, the player's row, the wrong beats, and a row for each wheel that reaches the
+// drum.
+fn Strip.drum_rows(self, card: Card, wheels: Wheels, drum: Drum) -> List<Text> {
+  var lines: List<Text> = [
+    @row(drum.name.pad_end(7) + "card", beat => card_mark(card, drum, beat)),
+    @row("       yours", beat => organ_mark(wheels, drum, beat)),
+  ]
+
+  // Before a drum's first pin, the marks would only repeat the card.
+  pins = wheels.pins.filter(pin => pin.hole.drum == drum)
+  slips = @row("", beat => slip_mark(card, wheels, drum, beat))
+  if not pins.is_empty() and not slips.is_empty() { lines.push(slips) }
+
+  for size in smallest_wheel..=largest_wheel {
+    on_wheel = pins.filter(pin => pin.hole.size == size)
+    if on_wheel.is_empty() { continue }
+    lines.push(@row("       wheel {size}", beat => {
+      if on_wheel.first_where(pin => pin.meets(drum, beat)) is some(pin) {
+        pin_mark(pin.action)
+      } else {
+        "-"
+      }
+    }))
+  }
+
+  lines
+}
+
+// The earliest beat on which any drum is wrong.
+fn earliest_slip(card: Card, wheels: Wheels) -> Size? {
+  Drum.all.filter_map(drum => card.first_slip(wheels, drum)).min()
+}
+
+// Draws the card once round. If the wheels only go wrong later, it draws the round where they do.
+pub fn draw(attempt: Attempt) -> List<Text> {
+  card = attempt.puzzle.card
+  wheels = attempt.wheels
+  length = card.length()
+  start = if earliest_slip(card, wheels) is some(slip) { slip - slip % length } else { 0 }
+
+  var lines = List<Text>()
+  if start > 0 {
+    lines.push("The first {start} beats match, but then the wheels drift against the card.")
+    lines.push("They must agree for {wheels.cycle(length)} beats, until all are back in step.")
+    lines.push("")
+  }
+
+  drums = Drum.all.filter(drum => {
+    card.drums().has(drum) or wheels.pins.any(pin => pin.hole.drum == drum)
+  })
+
+  cell_width = (strip_width / length).clamp(1, 3)
+  for from in start..start + length by strip_width {
+    strip = Strip { from, to: min(from + strip_width, start + length), cell_width }
+    lines.push(strip.ruler())
+    for drum in drums { lines += strip.drum_rows(card, wheels, drum) + [""] }
+  }
+
+  lines.push("Pins: {wheels.pins.size} of {attempt.puzzle.budget}.")
+  lines
+}
