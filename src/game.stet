@@ -1,0 +1,155 @@
+// A sitting at the organ: takes the player's commands, and gives back the lines to print.
+import ./attempt { Attempt, Refusal }
+import ./board
+import ./command { Command, Mistake, TuneIndex, line_to_place }
+import ./tunes
+
+const introduction = """
+  WHEELS FOR THE BAND ORGAN
+
+  The carousel's organ has lost the punched card that played its drums. You have
+  a drawing of the card, a rack of wheels with 2 to 12 notches, and a few pins.
+  Each wheel turns one notch per beat. A pin either strikes a drum or muffles it,
+  and a muffle always wins. Make the wheels play the card, round and round.
+
+  Type help to see the commands.
+  """
+
+const help = """
+  strike DRUM WHEEL NOTCH...  put in striking pins, as in: strike bass 4 1
+  muffle DRUM WHEEL NOTCH...  put in muffling pins, as in: muffle snare 5 2 3
+  pull DRUM WHEEL NOTCH...    take pins out
+  undo, clear                 take back a move, or take out every pin
+  show                        draw the card again (an empty line does too)
+  answer                      give away a solution
+  tunes, tune N, next         list the tunes, or turn to another
+  quit                        leave the fair
+
+  A pin at notch 2 of wheel 5 acts on beats 2, 7, 12 and so on, for ever.
+  Short forms work too: s b 4 1, m s 5 2, p c 3 1.
+
+  x  the drum sounds       o  struck, but muffled     .  silence
+  s  a striking pin        m  a muffling pin          ^  a wrong beat
+  """
+
+pub type Game {
+  tune: TuneIndex,
+  attempt: Attempt,
+  shelf: Map<TuneIndex, Attempt>,  // the work on other tunes, kept for when the player returns
+  pub readonly is_over: Bool = false,
+}
+
+pub fn Game.new() -> Game {
+  Game { tune: 0, attempt: Attempt.new(tunes.book[0].puzzle()), shelf: Map() }
+}
+
+pub fn Game.welcome(self) -> List<Text> { [introduction, ""] + @opening() }
+
+// Answers one line from the player.
+pub fn Game.respond(edit self, line: Str) -> List<Text> {
+  @obey(command.parse(line)) catch e {
+    match e {
+      Mistake(mistake) => [mistake.message]
+      Refusal(refusal) => [@explain(refusal)]
+    }
+  }
+}
+
+fn Game.obey(edit self, order: Command) -> List<Text> {
+  // A command that's refused changes nothing.
+  claim if fails { identical(self, old self) }
+
+  match order {
+    :place(pins) => @attempt.place(pins)
+    :pull(holes) => @attempt.pull(holes)
+    :undo => @attempt.undo()
+    :clear => @attempt.clear()
+    :show => return @opening()
+    :answer => return @answer()
+    :list_tunes => return @contents()
+    :open_tune(tune) => return @turn_to(tune)
+    :next => return @turn_to((@tune + 1) % tunes.book.size)
+    :help => return [help]
+    :quit => {
+      @is_over = true
+      return ["The organ winds down. Good night!"]
+    }
+  }
+
+  @position()
+}
+
+fn Game.explain(self, refusal: Refusal) -> Text {
+  match refusal {
+    :over_budget(needed) =>
+      "That makes {needed} pins, and you have only {@attempt.puzzle.budget}. Pull one, or undo."
+    :empty_hole(hole) =>
+      "There's no {hole.drum.name} pin at notch {hole.notch + 1} of wheel {hole.size}."
+    :no_change => "The wheels are already that way."
+    :nothing_to_undo => "There's nothing to undo."
+  }
+}
+
+fn Game.turn_to(edit self, tune: TuneIndex) -> List<Text> {
+  @shelf[@tune] = @attempt
+  @attempt = @shelf.swap_remove(tune) else Attempt.new(tunes.book[tune].puzzle())
+  @tune = tune
+  @opening()
+}
+
+fn Game.opening(self) -> List<Text> {
+  tune = tunes.book[@tune]
+  length = @attempt.puzzle.card.length()
+  ["== Tune {@tune + 1}: {tune.title} ({length} beats) ==", tune.blurb, ""] + @position()
+}
+
+fn Game.position(self) -> List<Text> {
+  var lines = board.draw(@attempt)
+  if @attempt.is_won() { lines += victory(@attempt) }
+  lines
+}
+
+fn victory(attempt: Attempt) -> List<Text> {
+  cycle = attempt.wheels.cycle(attempt.puzzle.card.length())
+  known = attempt.puzzle.known.pins.size
+  used = attempt.wheels.pins.size
+  var lines: List<Text> = [
+    "*** The carousel turns! All {cycle} beats match, and round they go again. ***",
+  ]
+  if used > known {
+    lines.push("It can be done with {known} pins, if you care to try.")
+  }
+
+  if used < known {
+    lines.push("The organ's builder needed {known} pins. You've done better!")
+  }
+
+  lines + ["Type next for another tune."]
+}
+
+fn Game.answer(self) -> List<Text> {
+  ["One solution, starting from empty wheels:"]
+    + @attempt.puzzle.known.pins.map(pin => "  {line_to_place(pin)}")
+}
+
+fn progress(attempt: Attempt) -> Text {
+  used = attempt.wheels.pins.size
+  if attempt.is_won() { "restored with {used} pins" } else if used > 0 { "started" } else { "" }
+}
+
+fn Game.contents(self) -> List<Text> {
+  var lines = List<Text>()
+  for index, tune in tunes.book {
+    (marker, status) = if index == @tune {
+      (">", progress(@attempt))
+    } else {
+      (" ", @shelf.get(index).map(attempt => progress(attempt)) else "")
+    }
+
+    number = "{index + 1}".pad_start(2)
+    length = "{tune.puzzle().card.length()}".pad_start(3)
+    lines.push("{marker} {number}  {tune.title.pad_end(24)}{length} beats  {status}".trim_end())
+  }
+
+  lines
+}

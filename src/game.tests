@@ -1,0 +1,59 @@
+// Plays these lines, and returns the reply to the last.
+fn Game.play(edit self, lines: [Str]) -> Text {
+  var reply = ""
+  for line in lines { reply = @respond(line).join("\n") }
+  reply
+}
+
+fn reply_to(lines: [Str]) -> Text {
+  var game = Game.new()
+  game.play(lines)
+}
+
+const won = "The carousel turns!"
+
+test "typing in the answer wins each tune, at the last line and not before" {
+  var game = Game.new()
+  answer = game.play(["tune {each(1..11)}", "answer"])
+  lines = answer.lines()
+  for at in 1..lines.size {
+    expect game.play([lines[at]]).contains(won) == (at == lines.size - 1)
+  }
+}
+
+test "a win with a spare pin says that there's a shorter way" {
+  expect reply_to(["s b 4 1", "s s 12 3 9"]).ends_with("""
+    Pins: 3 of 3.
+    *** The carousel turns! All 12 beats match, and round they go again. ***
+    It can be done with 2 pins, if you care to try.
+    Type next for another tune.
+    """)
+}
+
+test "matching once round doesn't win" {
+  expect not reply_to(["tune 4", "s b 2 1", "m b 3 3", "s s 5 3"]).contains(won)
+}
+
+test "refusals are explained, and leave the board as it was" {
+  var game = Game.new()
+  before = game.play(["s b 4 1", "show"])
+  expect game.play(["s s 6 1 2 3"]) == "That makes 4 pins, and you have only 3. Pull one, or undo."
+  expect game.play(["p b 4 1 2"]) == "There's no bass pin at notch 2 of wheel 4."
+  expect game.play(["s b 4 1"]) == "The wheels are already that way."
+  expect game.play(["s b 4 2 5"]) == "Wheel 4 has notches 1 to 4."
+  expect game.play(["show"]) == before
+  expect game.play(["undo", "undo"]) == "There's nothing to undo."
+}
+
+test "work on a tune is kept while the player is away from it" {
+  var game = Game.new()
+  expect game.play(["s b 4 1", "s s 6 3", "next", "s b 3 1", "next", "tunes"]).starts_with("""
+       1  First Turn               12 beats  restored with 2 pins
+       2  Three Against Four       12 beats  started
+    >  3  The Missing Step         10 beats
+
+    """)
+  expect game.play(["tune 2", "tune 2"]).contains("Pins: 1 of 4.")
+  expect game.play(["undo"]).contains("Pins: 0 of 4.")
+  expect game.play(["tune 10", "next"]).contains(won)
+}
