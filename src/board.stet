@@ -7,7 +7,7 @@ import ./wheels { Action, Drum, Pin, WheelSize, Wheels, largest_wheel, smallest_
 const label_width = 17
 const strip_width = 60
 
-pub fn card_mark(card: Card, drum: Drum, beat: Size) -> Str {
+fn card_mark(card: Card, drum: Drum, beat: Size) -> Str {
   if card.plays(drum, beat) { "x" } else { "." }
 }
 
@@ -31,10 +31,14 @@ table pin_mark(action: Action) -> Str {
 // The beats that are drawn side by side, and how many columns each gets.
 data Strip { from: Size, to: Size, cell_width: Size }
 
+fn Strip.cells(self, mark: fn(Size) -> Str) -> Text {
+  var cells = ""
+  for beat in @from..@to { cells.add(mark(beat).pad_end(@cell_width)) }
+  cells
+}
+
 fn Strip.row(self, label: Str, mark: fn(Size) -> Str) -> Text {
-  var line = label.pad_end(label_width)
-  for beat in @from..@to { line.add(mark(beat).pad_end(@cell_width)) }
-  line.trim_end()
+  (label.pad_end(label_width) + @cells(mark)).trim_end()
 }
 
 // Numbers every beat if there's room, or else every fifth or tenth. A number starts over its beat.
@@ -106,4 +110,35 @@ pub fn draw(attempt: Attempt) -> List<Text> {
 
   lines.push("Pins: {wheels.pins.size} of {attempt.puzzle.budget}.")
   lines
+}
+
+// Wraps one drum's card around a wheel, a turn to a row. A beat that comes round with that wheel
+// then shows as a column. What the player's wheels play is beside it.
+pub fn fold(attempt: Attempt, drum: Drum, size: WheelSize) -> List<Text> {
+  card = attempt.puzzle.card
+  length = card.length()
+  notches = List.filled_by(size, notch => "{notch + 1}".pad_end(3)).join("")
+  var lines: List<Text> = [
+    side_by_side("", "{drum.name} card", "yours", size),
+    side_by_side("notch", notches, notches, size),
+  ]
+
+  for from in 0..length by size {
+    turn = Strip { from, to: min(from + size, length), cell_width: 3 }
+    wanted = turn.cells(beat => card_mark(card, drum, beat))
+    played = turn.cells(beat => organ_mark(attempt.wheels, drum, beat))
+    lines.push(side_by_side("{from + 1}", wanted, played, size))
+  }
+
+  if length % size != 0 {
+    lines.push(
+      "{size} doesn't divide {length}, so these columns shift each time the card goes round."
+    )
+  }
+
+  lines
+}
+
+fn side_by_side(label: Str, left: Str, right: Str, size: WheelSize) -> Text {
+  "{label.pad_start(5)}  {left.pad_end(max(3 * size, 12))}  {right}".trim_end()
 }

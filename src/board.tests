@@ -57,3 +57,23 @@ test "a long card wraps, and no beat is lost" {
     == "x....xx..x..x..x..x.xx...x.x..x..x.xx..xx.x.....x.xx..xx.x.."
       + "x..x.x...xx.x..x..x..x..xx....x..x.xx..xx.x.."
 }
+
+test "folding shows a silence as a column" {
+  var attempt = Attempt.new(tunes.book[5].puzzle())
+  attempt.place([strike(:snare, 2, 2)])
+  expect fold(attempt, :snare, 5).join("\n") == """
+           snare card       yours
+    notch  1  2  3  4  5    1  2  3  4  5
+        1  .  x  .  x  .    .  x  .  x  .
+        6  .  .  x  .  x    x  .  x  .  x
+       11  .  x  .  x  .    .  x  .  x  .
+       16  .  .  x  .  x    x  .  x  .  x
+    """
+}
+
+test "a fold fits the screen, and warns if the wheel doesn't divide the card" {
+  size: WheelSize = each(2..13)
+  lines = fold(Attempt.new(tunes.book[9].puzzle()), :cymbal, size)
+  expect lines.all(line => line.size <= 80)
+  expect lines.any(line => line.contains("doesn't divide 105")) == (size is not 3 | 5 | 7)
+}

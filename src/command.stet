@@ -10,6 +10,7 @@ pub type Command =
   | undo
   | clear
   | show
+  | fold(Drum, WheelSize)
   | answer
   | list_tunes
   | open_tune(TuneIndex)
@@ -79,6 +80,8 @@ pub fn parse(line: Str) -> Command {
     ["undo" | "u"] => :undo
     ["clear"] => :clear
     [] | ["show"] => :show
+    ["fold" | "f", drum, size] => :fold(parse_drum(drum), parse_size(size))
+    ["fold" | "f", ..] => fail Mistake { message: "Name a drum and a wheel, as in: fold bass 4" }
     ["answer"] => :answer
     ["tunes"] => :list_tunes
     ["tune", ..] => :open_tune(parse_tune(words[1..]))

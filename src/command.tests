@@ -5,6 +5,7 @@ test "short forms, capitals, extra space and several notches" {
   expect parse("muffle cym 12 12 3 12") == :place([muffle(:cymbal, 12, 12), muffle(:cymbal, 12, 3)])
   expect parse("p s 2 2") == :pull([strike(:snare, 2, 2).hole])
   expect parse("tune 10") == :open_tune(9)
+  expect parse("f sn 5") == :fold(:snare, 5)
   expect parse("") == :show
 }
 
@@ -15,6 +16,7 @@ fn complaint(line: Str) -> Text {
 
 test "each mistake says what would be right" {
   expect complaint("strike bass 4") == "Name a drum, a wheel and a notch, as in: strike bass 4 1"
+  expect complaint("fold 4") == "Name a drum and a wheel, as in: fold bass 4"
   expect complaint("strike gong 4 1") == "The drums are bass, snare and cymbal."
   expect complaint("strike bass {each("1", "13", "x", "99999999999999999999")} 1")
     == "The wheels' sizes are 2 to 12."

@@ -21,6 +21,7 @@ const help = """
   pull DRUM WHEEL NOTCH...    take pins out
   undo, clear                 take back a move, or take out every pin
   show                        draw the card again (an empty line does too)
+  fold DRUM WHEEL             wrap the card around a wheel, to look for columns
   answer                      give away a solution
   tunes, tune N, next         list the tunes, or turn to another
   quit                        leave the fair
@@ -65,6 +66,7 @@ fn Game.obey(edit self, order: Command) -> List<Text> {
     :undo => @attempt.undo()
     :clear => @attempt.clear()
     :show => return @opening()
+    :fold(drum, size) => return board.fold(@attempt, drum, size)
     :answer => return @answer()
     :list_tunes => return @contents()
     :open_tune(tune) => return @turn_to(tune)
