@@ -1,0 +1,89 @@
+// Finds something for the player to notice. Each hint explains a drum's first wrong beat, and is a
+// step towards the known solution, so following them always ends in a win.
+import ./attempt { Attempt }
+import ./card { agree_forever }
+import ./wheels { Drum, Pin, Wheels }
+
+pub type Hint =
+  | unused(Pin)             // a regularity of the card, as the pin that would make use of it
+  | clash(Pin, beat: Size)  // a pin of the player's that goes against the card on this beat
+  | no_room(Pin)            // a pin to give up, since the budget is spent
+
+// Returns none if the drum is already right.
+pub fn for_drum(attempt: Attempt, drum: Drum) -> Hint? {
+  spec card = attempt.puzzle.card
+  spec placed = attempt.wheels.pins
+  spec solution = attempt.puzzle.known.pins
+  claim (result is none) == agree_forever(card, attempt.wheels, drum)
+
+  // A regularity is new to the player, and belongs to a solution.
+  claim if result is some(:unused(pin)) { not placed.has(pin) and solution.has(pin) }
+
+  // A silence that's pointed out is one that the card never breaks.
+  claim if result is some(:unused(pin)) and pin.action == :muffle {
+    every beat: Size {
+      if pin.meets(drum, beat) { not card.plays(drum, beat) }
+    }
+  }
+
+  // A pin that's blamed really does go against the card.
+  claim if result is some(:clash(pin, beat)) {
+    pin.meets(drum, beat) and card.plays(drum, beat) == (pin.action == :muffle)
+  }
+
+  // The player is never told to pull a pin of the known solution, or one that isn't there.
+  claim if result is some(:clash(pin, _) | :no_room(pin)) {
+    placed.has(pin) and not solution.has(pin)
+  }
+
+  hint = try explain_first_slip(attempt, drum)
+  if hint is :unused(pin) and not has_room_for(attempt, pin) {
+    return :no_room(pin_to_give_up(attempt, drum))
+  }
+
+  hint
+}
+
+fn explain_first_slip(attempt: Attempt, drum: Drum) -> Hint? {
+  wheels = attempt.wheels
+  known = attempt.puzzle.known
+  beat = try attempt.puzzle.card.first_slip(wheels, drum)
+  if attempt.puzzle.card.plays(drum, beat) {
+    if wheels.acting(:muffle, drum, beat) is some(pin) { return :clash(pin, beat) }
+    :unused(
+      known.acting(:strike, drum, beat) else panic("the solution strikes what the card plays")
+    )
+  } else {
+    if known.acting(:muffle, drum, beat) is some(pin) { return :unused(pin) }
+    :clash(wheels.acting(:strike, drum, beat) else panic("a drum that sounds was struck"), beat)
+  }
+}
+
+fn has_room_for(attempt: Attempt, pin: Pin) -> Bool {
+  pins = attempt.wheels.pins
+  pins.size < attempt.puzzle.budget or pins.any(other => other.hole == pin.hole)
+}
+
+fn pins_on(wheels: Wheels, drum: Drum) -> Int { wheels.pins.count(pin => pin.hole.drum == drum) }
+
+// Prefers a drum that has more than its share of pins, and then the drum that's being mended. That
+// leaves alone a drum which the player has solved in their own way at no extra cost.
+fn pin_to_give_up(attempt: Attempt, mending: Drum) -> Pin {
+  known = attempt.puzzle.known
+  strays = attempt.wheels.pins.filter(pin => not known.pins.has(pin))
+  strays.min_by(pin => {
+    drum = pin.hole.drum
+    (pins_on(attempt.wheels, drum) <= pins_on(known, drum), drum != mending)
+  }) else panic("a spent budget that lacks a pin of the solution has some other pin")
+}
+
+// A hint for this drum if it needs one, or else for another. Returns none once the puzzle is won.
+pub fn starting_with(attempt: Attempt, preferred: Drum) -> Hint? {
+  claim (result is none)
+    == every drum: Drum { agree_forever(attempt.puzzle.card, attempt.wheels, drum) }
+
+  for_drum(attempt, preferred)
+    else for_drum(attempt, :bass)
+    else for_drum(attempt, :snare)
+    else for_drum(attempt, :cymbal)
+}

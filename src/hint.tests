@@ -1,0 +1,69 @@
+import ./puzzle { Puzzle }
+import ./tunes
+import ./wheels { muffle, strike }
+
+// "The Missing Step": bass 5 1, and snare 2 2 muffled by 5 1, with a budget of four.
+fn missing_step(pins: [Pin]) -> Attempt {
+  var attempt = Attempt.new(tunes.book[2].puzzle())
+  attempt.place(pins)
+  attempt
+}
+
+test "a pulse comes before the silence that trims it, and a drum that's right needs no hint" {
+  bass = missing_step([strike(:bass, 10, 1), strike(:bass, 10, 6)])
+  expect for_drum(bass, :bass) is none
+  expect starting_with(bass, :bass) == :unused(strike(:snare, 2, 2))
+  expect starting_with(missing_step([strike(:snare, 2, 2)]), :snare)
+    == :unused(muffle(:snare, 5, 1))
+}
+
+test "a pin that goes against the card is blamed, even past the card's end" {
+  expect for_drum(missing_step([muffle(:snare, 3, 2)]), :snare) == :clash(muffle(:snare, 3, 2), 1)
+  expect for_drum(missing_step([strike(:bass, 5, 1), strike(:bass, 11, 1)]), :bass)
+    == :clash(strike(:bass, 11, 1), 11)
+}
+
+test "with no pins left, the drum that took too many gives one up" {
+  attempt = missing_step([
+    strike(:snare, 10, 2),
+    strike(:bass, 10, 1),
+    strike(:bass, 10, 6),
+    strike(:bass, 5, 1),
+  ])
+  expect for_drum(attempt, :snare) == :no_room(strike(:bass, 10, 1))
+}
+
+// Each hint adds a pin of the solution or removes some other pin, which bounds how many it takes.
+fn follow_hints(take puzzle: Puzzle, mess: [Pin], preferred: Drum) {
+  var attempt = Attempt.new(puzzle)
+  for pin in mess {
+    attempt.place([pin]) catch :over_budget(_) | :no_change {}
+  }
+
+  for _ in 0..attempt.wheels.pins.size + attempt.puzzle.known.pins.size {
+    match starting_with(attempt, preferred) else break {
+      :unused(pin) => attempt.place([pin])
+      :clash(pin, _) | :no_room(pin) => attempt.pull([pin.hole])
+    }
+  }
+
+  expect attempt.is_won()
+}
+
+test "following the hints wins a tune from any mess" (number: u8, mess: List<Pin>, drum: Drum) {
+  follow_hints(tunes.book[Int(number) % tunes.book.size].puzzle(), mess, drum)
+}
+
+test "following the hints wins any puzzle" (known: [Pin; 4], mess: [Pin; 4], drum: Drum) {
+  follow_hints(Puzzle.new(Wheels.of(known), 0), mess, drum)
+}
+
+test "following the hints wins when every pin is in the right hole but of the wrong kind" {
+  tune = tunes.book[each(0..tunes.book.size)]
+  mess = tune.pins.map(pin => Pin {
+    ..pin,
+    action: if pin.action == :strike { :muffle } else { :strike },
+  })
+
+  follow_hints(tune.puzzle(), mess, :bass)
+}
