@@ -11,6 +11,7 @@ pub type Command =
   | clear
   | show
   | fold(Drum, WheelSize)
+  | hint(Drum?)
   | answer
   | list_tunes
   | open_tune(TuneIndex)
@@ -23,6 +24,8 @@ pub data Mistake { message: Text }
 
 // The line that places this pin.
 pub fn line_to_place(pin: Pin) -> Text { "{pin.action.name} {hole_words(pin.hole)}" }
+
+pub fn line_to_pull(hole: Hole) -> Text { "pull {hole_words(hole)}" }
 
 fn hole_words(hole: Hole) -> Text { "{hole.drum.name} {hole.size} {hole.notch + 1}" }
 
@@ -82,6 +85,8 @@ pub fn parse(line: Str) -> Command {
     [] | ["show"] => :show
     ["fold" | "f", drum, size] => :fold(parse_drum(drum), parse_size(size))
     ["fold" | "f", ..] => fail Mistake { message: "Name a drum and a wheel, as in: fold bass 4" }
+    ["hint" | "h"] => :hint(none)
+    ["hint" | "h", drum] => :hint(parse_drum(drum))
     ["answer"] => :answer
     ["tunes"] => :list_tunes
     ["tune", ..] => :open_tune(parse_tune(words[1..]))

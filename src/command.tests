@@ -28,8 +28,9 @@ test "each mistake says what would be right" {
     == "I don't understand that. Type help to see the commands."
 }
 
-test "the line that's suggested for a pin places that pin" (pin: Pin) {
+test "the lines that are suggested for a pin place and pull that pin" (pin: Pin) {
   expect parse(line_to_place(pin)) == :place([pin])
+  expect parse(line_to_pull(pin.hole)) == :pull([pin.hole])
 }
 
 test "no line makes it panic" (line: Text) { _ = complaint(each("", "s b ", "tune ") + line) }

@@ -1,4 +1,5 @@
 // A sitting at the organ: takes the player's commands, and gives back the lines to print.
+import ./adviser { Adviser }
 import ./attempt { Attempt, Refusal }
 import ./board
 import ./command { Command, Mistake, TuneIndex, line_to_place }
@@ -22,6 +23,7 @@ const help = """
   undo, clear                 take back a move, or take out every pin
   show                        draw the card again (an empty line does too)
   fold DRUM WHEEL             wrap the card around a wheel, to look for columns
+  hint, hint DRUM             get a clue, and ask again for the move
   answer                      give away a solution
   tunes, tune N, next         list the tunes, or turn to another
   quit                        leave the fair
@@ -36,6 +38,7 @@ const help = """
 pub type Game {
   tune: TuneIndex,
   attempt: Attempt,
+  adviser: Adviser = Adviser.new(),
   shelf: Map<TuneIndex, Attempt>,  // the work on other tunes, kept for when the player returns
   pub readonly is_over: Bool = false,
 }
@@ -61,12 +64,22 @@ fn Game.obey(edit self, order: Command) -> List<Text> {
   claim if fails { identical(self, old self) }
 
   match order {
-    :place(pins) => @attempt.place(pins)
-    :pull(holes) => @attempt.pull(holes)
+    :place(pins) => {
+      @attempt.place(pins)
+      if pins.last() is some(pin) { @adviser.listen_to(pin.hole.drum) }
+    }
+    :pull(holes) => {
+      @attempt.pull(holes)
+      if holes.last() is some(hole) { @adviser.listen_to(hole.drum) }
+    }
     :undo => @attempt.undo()
     :clear => @attempt.clear()
     :show => return @opening()
     :fold(drum, size) => return board.fold(@attempt, drum, size)
+    :hint(chosen) => {
+      if chosen is some(drum) { @adviser.listen_to(drum) }
+      return @adviser.ask(@attempt)
+    }
     :answer => return @answer()
     :list_tunes => return @contents()
     :open_tune(tune) => return @turn_to(tune)
@@ -96,6 +109,7 @@ fn Game.turn_to(edit self, tune: TuneIndex) -> List<Text> {
   @shelf[@tune] = @attempt
   @attempt = @shelf.swap_remove(tune) else Attempt.new(tunes.book[tune].puzzle())
   @tune = tune
+  @adviser = Adviser.new()
   @opening()
 }
 
@@ -108,6 +122,7 @@ fn Game.opening(self) -> List<Text> {
 fn Game.position(self) -> List<Text> {
   var lines = board.draw(@attempt)
   if @attempt.is_won() { lines += victory(@attempt) }
+  if @adviser.nudge(@attempt) is some(nudge) { lines.push(nudge) }
   lines
 }
 

@@ -57,3 +57,26 @@ test "work on a tune is kept while the player is away from it" {
   expect game.play(["undo"]).contains("Pins: 0 of 4.")
   expect game.play(["tune 10", "next"]).contains(won)
 }
+
+test "hints follow the drum that the player is working on, or asks about" {
+  expect reply_to(["tune 6"]).contains("The bass has a steady pulse")
+  expect reply_to(["tune 6", "s s 2 2"]).contains("The snare has a regular silence")
+  expect reply_to(["tune 6", "s s 2 2", "hint cymbal"]).contains("fold cymbal 10")
+}
+
+// Asks for hints and types what they say, until none is needed.
+fn Game.obey_hints(edit self) {
+  for _ in 0..100 {
+    reply = @play(["hint"])
+    expect reply.lines().all(line => line.size <= 80)
+    if reply.cut_text("Try: ").1 is some(move) { _ = @respond(move) }
+    if reply.starts_with("You need no hint") { return }
+  }
+}
+
+test "typing what the hints say wins each tune, after a bad start" {
+  var game = Game.new()
+  _ = game.play(["tune {each(1..11)}", "s c 11 4", "m b 2 1", "s s 7 7"])
+  game.obey_hints()
+  expect game.play(["show"]).contains(won)
+}

@@ -1,0 +1,85 @@
+// Puts hints into words, a little at a time: a nudge under each board, a clue when the player asks,
+// and the move itself when they ask again.
+import ./attempt { Attempt }
+import ./card { Card }
+import ./command { line_to_place, line_to_pull }
+import ./hint { Hint }
+import ./wheels { Drum, Pin }
+
+pub type Adviser {
+  drum: Drum = :bass,  // the one that the player is working on
+  last_asked: Hint? = none,
+}
+
+pub fn Adviser.new() -> Adviser { Adviser {} }
+
+pub fn Adviser.listen_to(edit self, drum: Drum) { @drum = drum }
+
+// Returns none once the puzzle is won.
+pub fn Adviser.nudge(self, attempt: Attempt) -> Text? {
+  subject = match try hint.starting_with(attempt, @drum) {
+    :unused(pin) if pin.action == :strike =>
+      "The {pin.hole.drum.name} has a steady pulse that you haven't used."
+    :unused(pin) => "The {pin.hole.drum.name} has a regular silence that you haven't used."
+    :clash(pin, _) => "One of your {pin.hole.drum.name} pins is fighting the card."
+    :no_room(_) => "You're out of pins, so one will have to come out."
+  }
+
+  "{subject} Type hint for more."
+}
+
+pub fn Adviser.ask(edit self, attempt: Attempt) -> List<Text> {
+  found = hint.starting_with(attempt, @drum)
+    else return ["You need no hint: the organ is playing the card."]
+  is_repeat = @last_asked == found
+  @last_asked = found
+  if is_repeat {
+    spell_out(attempt.puzzle.card, found)
+  } else {
+    [clue(found), "Ask again for the move."]
+  }
+}
+
+fn clue(found: Hint) -> Text {
+  match found {
+    :unused(pin) => {
+      (drum, size) = (pin.hole.drum.name, pin.hole.size)
+      what = if pin.action == :strike { "pulse" } else { "silence" }
+      "A {what} in the {drum} comes round every {size} beats. Look at: fold {drum} {size}"
+    }
+    :clash(pin, beat) => "Listen to the {pin.hole.drum.name} on beat {beat + 1}."
+    :no_room(pin) => "A pin on wheel {pin.hole.size} could be better spent."
+  }
+}
+
+fn spell_out(card: Card, found: Hint) -> List<Text> {
+  match found {
+    :unused(pin) => regularity(card, pin) + ["Try: {line_to_place(pin)}"]
+    :clash(pin, beat) => {
+      harm = match pin.action {
+        :strike => "strikes the {pin.hole.drum.name} on beat {beat + 1}, where the card rests"
+        :muffle => "muffles the {pin.hole.drum.name} on beat {beat + 1}, where the card plays"
+      }
+
+      ["Wheel {pin.hole.size} {harm}.", "Try: {line_to_pull(pin.hole)}"]
+    }
+    :no_room(pin) => [
+      "The solution I know does without one of your {pin.hole.drum.name} pins.",
+      "Try: {line_to_pull(pin.hole)}",
+    ]
+  }
+}
+
+// A pulse's exceptions are read off the card, so that what's said is true of it.
+fn regularity(card: Card, pin: Pin) -> List<Text> {
+  drum = pin.hole.drum
+  when = "every {pin.hole.size} beats, starting on beat {pin.hole.notch + 1}"
+  if pin.action == :muffle { return ["The {drum.name} is silent {when}."] }
+
+  rests = card.beats().filter(beat => pin.meets(drum, beat) and not card.plays(drum, beat))
+  if rests.is_empty() { return ["The {drum.name} sounds {when}."] }
+
+  var lines: List<Text> = ["The {drum.name} sounds {when}, but is muffled on:"]
+  for row in rests.chunks(15) { lines.push("  " + row.map(beat => "{beat + 1}").join(" ")) }
+  lines
+}
