@@ -1,4 +1,5 @@
 // Reads the player's lines.
+import ./composer { Level }
 import ./tunes
 import ./wheels { Action, Drum, Hole, Pin, WheelSize, largest_wheel, smallest_wheel }
 
@@ -15,6 +16,7 @@ pub type Command =
   | answer
   | list_tunes
   | open_tune(TuneIndex)
+  | compose(Level, number: Int?)
   | next
   | help
   | quit
@@ -73,6 +75,16 @@ fn parse_tune(words: [Str]) -> TuneIndex {
   fail Mistake { message: "Choose a tune from 1 to {tunes.book.size}, as in: tune 2" }
 }
 
+fn parse_random(words: [Str]) -> Command {
+  if words.is_empty() { return :compose(:medium, none) }
+  if Level.from_name(words[0]) is some(level) {
+    if words.size == 1 { return :compose(level, none) }
+    if words is [_, word] and word.to_int() is some(number) { return :compose(level, number) }
+  }
+
+  fail Mistake { message: "Choose easy, medium or hard, and a number if you like: random hard 7" }
+}
+
 pub fn parse(line: Str) -> Command {
   lowered = line.lower_ascii()
   words = lowered.words().list()
@@ -90,6 +102,7 @@ pub fn parse(line: Str) -> Command {
     ["answer"] => :answer
     ["tunes"] => :list_tunes
     ["tune", ..] => :open_tune(parse_tune(words[1..]))
+    ["random", ..] => parse_random(words[1..])
     ["next" | "n"] => :next
     ["help" | "?"] => :help
     ["quit" | "q" | "exit"] => :quit

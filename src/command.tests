@@ -6,6 +6,8 @@ test "short forms, capitals, extra space and several notches" {
   expect parse("p s 2 2") == :pull([strike(:snare, 2, 2).hole])
   expect parse("tune 10") == :open_tune(9)
   expect parse("f sn 5") == :fold(:snare, 5)
+  expect parse("random") == :compose(:medium, none)
+  expect parse("random Hard 7") == :compose(:hard, 7)
   expect parse("") == :show
 }
 
@@ -24,6 +26,8 @@ test "each mistake says what would be right" {
     == "Wheel 4 has notches 1 to 4."
   expect complaint(each("tune", "tune 0", "tune 11", "tune 1 2"))
     == "Choose a tune from 1 to 10, as in: tune 2"
+  expect complaint(each("random 7", "random hard x", "random easy 1 2"))
+    == "Choose easy, medium or hard, and a number if you like: random hard 7"
   expect complaint(each("dance", "undo 2"))
     == "I don't understand that. Type help to see the commands."
 }

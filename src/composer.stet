@@ -82,7 +82,7 @@ fn earns_its_place(card: Card, wheels: Wheels, pin: Pin) -> Bool {
   for size in smallest_wheel..pin.hole.size {
     if pin.hole.size % size != 0 { continue }
     moved = Pin { ..pin, hole: Hole { ..pin.hole, size, notch: pin.hole.notch % size } }
-    if card.is_played_by(Wheels.of(others + [moved])) { return false }
+    if card.is_played_by(Wheels.of(copy others + [moved])) { return false }
   }
 
   true

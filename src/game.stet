@@ -1,8 +1,11 @@
 // A sitting at the organ: takes the player's commands, and gives back the lines to print.
+import random { Rng }
 import ./adviser { Adviser }
 import ./attempt { Attempt, Refusal }
 import ./board
 import ./command { Command, Mistake, TuneIndex, line_to_place }
+import ./composer { Level }
+import ./puzzle { Puzzle }
 import ./tunes
 
 const introduction = """
@@ -26,6 +29,7 @@ const help = """
   hint, hint DRUM             get a clue, and ask again for the move
   answer                      give away a solution
   tunes, tune N, next         list the tunes, or turn to another
+  random LEVEL [NUMBER]       make up an easy, medium or hard card
   quit                        leave the fair
 
   A pin at notch 2 of wheel 5 acts on beats 2, 7, 12 and so on, for ever.
@@ -35,16 +39,29 @@ const help = """
   s  a striking pin        m  a muffling pin          ^  a wrong beat
   """
 
+// Where a puzzle comes from.
+type Source = tune(TuneIndex) | composed(Level, number: Int)
+
+fn Source.puzzle(self) -> Puzzle {
+  match self {
+    :tune(index) => tunes.book[index].puzzle()
+    :composed(level, number) => composer.compose(level, number)
+  }
+}
+
 pub type Game {
-  tune: TuneIndex,
+  source: Source,
   attempt: Attempt,
   adviser: Adviser = Adviser.new(),
-  shelf: Map<TuneIndex, Attempt>,  // the work on other tunes, kept for when the player returns
+  shelf: Map<Source, Attempt> = Map(),  // the work on other cards, kept for when the player returns
+  rng: Rng,
   pub readonly is_over: Bool = false,
 }
 
-pub fn Game.new() -> Game {
-  Game { tune: 0, attempt: Attempt.new(tunes.book[0].puzzle()), shelf: Map() }
+// The seed only picks the numbers of random cards.
+pub fn Game.new(seed: u64 = 0) -> Game {
+  source = Source.tune(0)
+  Game { source, attempt: Attempt.new(source.puzzle()), rng: random.new(seed) }
 }
 
 pub fn Game.welcome(self) -> List<Text> { [introduction, ""] + @opening() }
@@ -82,8 +99,10 @@ fn Game.obey(edit self, order: Command) -> List<Text> {
     }
     :answer => return @answer()
     :list_tunes => return @contents()
-    :open_tune(tune) => return @turn_to(tune)
-    :next => return @turn_to((@tune + 1) % tunes.book.size)
+    :open_tune(index) => return @turn_to(:tune(index))
+    :compose(level, some(number)) => return @turn_to(:composed(level, number))
+    :compose(level, none) => return @turn_to(@fresh_card(level))
+    :next => return @turn_to(@following())
     :help => return [help]
     :quit => {
       @is_over = true
@@ -105,18 +124,34 @@ fn Game.explain(self, refusal: Refusal) -> Text {
   }
 }
 
-fn Game.turn_to(edit self, tune: TuneIndex) -> List<Text> {
-  @shelf[@tune] = @attempt
-  @attempt = @shelf.swap_remove(tune) else Attempt.new(tunes.book[tune].puzzle())
-  @tune = tune
+// The number is short, so that it's easy to note down and play again.
+fn Game.fresh_card(edit self, level: Level) -> Source { :composed(level, @rng.between(1, 99_999)) }
+
+// After the book's last tune come random cards.
+fn Game.following(edit self) -> Source {
+  match @source {
+    :tune(index) if index + 1 < tunes.book.size => :tune(index + 1)
+    :tune(_) => @fresh_card(:hard)
+    :composed(level, _) => @fresh_card(level)
+  }
+}
+
+fn Game.turn_to(edit self, source: Source) -> List<Text> {
+  @shelf[@source] = @attempt
+  @attempt = @shelf.swap_remove(source) else Attempt.new(source.puzzle())
+  @source = source
   @adviser = Adviser.new()
   @opening()
 }
 
 fn Game.opening(self) -> List<Text> {
-  tune = tunes.book[@tune]
-  length = @attempt.puzzle.card.length()
-  ["== Tune {@tune + 1}: {tune.title} ({length} beats) ==", tune.blurb, ""] + @position()
+  (title, blurb) = match @source {
+    :tune(index) => ("Tune {index + 1}: {tunes.book[index].title}", tunes.book[index].blurb)
+    :composed(level, number) =>
+      ("A card from the attic", "To find it again: random {level.name} {number}")
+  }
+
+  ["== {title} ({@attempt.puzzle.card.length()} beats) ==", blurb, ""] + @position()
 }
 
 fn Game.position(self) -> List<Text> {
@@ -157,10 +192,10 @@ fn progress(attempt: Attempt) -> Text {
 fn Game.contents(self) -> List<Text> {
   var lines = List<Text>()
   for index, tune in tunes.book {
-    (marker, status) = if index == @tune {
+    (marker, status) = if @source == :tune(index) {
       (">", progress(@attempt))
     } else {
-      (" ", @shelf.get(index).map(attempt => progress(attempt)) else "")
+      (" ", @shelf.get(:tune(index)).map(attempt => progress(attempt)) else "")
     }
 
     number = "{index + 1}".pad_start(2)

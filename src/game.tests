@@ -55,7 +55,7 @@ test "work on a tune is kept while the player is away from it" {
     """)
   expect game.play(["tune 2", "tune 2"]).contains("Pins: 1 of 4.")
   expect game.play(["undo"]).contains("Pins: 0 of 4.")
-  expect game.play(["tune 10", "next"]).contains(won)
+  expect game.play(["tune 1"]).contains(won)
 }
 
 test "hints follow the drum that the player is working on, or asks about" {
@@ -77,6 +77,25 @@ fn Game.obey_hints(edit self) {
 test "typing what the hints say wins each tune, after a bad start" {
   var game = Game.new()
   _ = game.play(["tune {each(1..11)}", "s c 11 4", "m b 2 1", "s s 7 7"])
+  game.obey_hints()
+  expect game.play(["show"]).contains(won)
+}
+
+test "a random card says how to find it again" {
+  first = reply_to(["random easy"])
+  again = first.lines()[1].strip_prefix("To find it again: ") else panic("it has no blurb")
+  expect reply_to([again]) == first
+}
+
+test "next goes on to random cards after the book, and then keeps to the level" {
+  expect reply_to(["tune 10", "next"]).contains("random hard")
+  expect reply_to(["random easy 1", "next"]).contains("random easy")
+  expect reply_to(["random easy 1", "next"]) != reply_to(["random easy 1"])
+}
+
+test "typing what the hints say wins a random card" (level: Level, number: Int) {
+  var game = Game.new()
+  _ = game.play(["random {level.name} {number}"])
   game.obey_hints()
   expect game.play(["show"]).contains(won)
 }

@@ -13,7 +13,7 @@ fn say(lines: [Text]) { Console.print(lines.join("\n") + "\n") }
 
 fn main() -> u8 {
   _ = cli.read<Options>("band-organ") catch e { return cli.report(e) }
-  var game = Game.new(), input = io.stdin()
+  var game = Game.new(Random.bytes(8).load_le64(0)), input = io.stdin()
   say(game.welcome())
   while not game.is_over {
     next_line = input.read_line() catch e { return io.report(1, "band-organ: {e}") }
