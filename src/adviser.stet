@@ -40,6 +40,12 @@ pub fn Adviser.ask(edit self, attempt: Attempt) -> List<Text> {
   }
 }
 
+pub fn Adviser.ask_about(edit self, attempt: Attempt, drum: Drum) -> List<Text> {
+  if hint.for_drum(attempt, drum) is none { return ["The {drum.name} already matches the card."] }
+  @listen_to(drum)
+  @ask(attempt)
+}
+
 fn clue(found: Hint) -> Text {
   match found {
     :unused(pin) => {

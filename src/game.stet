@@ -93,10 +93,8 @@ fn Game.obey(edit self, order: Command) -> List<Text> {
     :clear => @attempt.clear()
     :show => return @opening()
     :fold(drum, size) => return board.fold(@attempt, drum, size)
-    :hint(chosen) => {
-      if chosen is some(drum) { @adviser.listen_to(drum) }
-      return @adviser.ask(@attempt)
-    }
+    :hint(none) => return @adviser.ask(@attempt)
+    :hint(some(drum)) => return @adviser.ask_about(@attempt, drum)
     :answer => return @answer()
     :list_tunes => return @contents()
     :open_tune(index) => return @turn_to(:tune(index))

@@ -62,6 +62,7 @@ test "hints follow the drum that the player is working on, or asks about" {
   expect reply_to(["tune 6"]).contains("The bass has a steady pulse")
   expect reply_to(["tune 6", "s s 2 2"]).contains("The snare has a regular silence")
   expect reply_to(["tune 6", "s s 2 2", "hint cymbal"]).contains("fold cymbal 10")
+  expect reply_to(["s b 4 1", "hint bass"]) == "The bass already matches the card."
 }
 
 // Asks for hints and types what they say, until none is needed.
