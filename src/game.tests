@@ -1,3 +1,5 @@
+import ./wheels { Wheels, strike }
+
 // Plays these lines, and returns the reply to the last.
 fn Game.play(edit self, lines: [Str]) -> Text {
   var reply = ""
@@ -28,6 +30,12 @@ test "a win with a spare pin says that there's a shorter way" {
     It can be done with 2 pins, if you care to try.
     Type next for another tune.
     """)
+}
+
+test "a win with fewer pins than the known solution is praised" {
+  var attempt = Attempt.new(Puzzle.new(Wheels.of([strike(:bass, 4, 1), strike(:bass, 4, 3)]), 0))
+  attempt.place([strike(:bass, 2, 1)])
+  expect victory(attempt).has("The organ's builder needed 2 pins. You've done better!")
 }
 
 test "matching once round doesn't win" {

@@ -1,6 +1,39 @@
 #!/bin/sh
-# Tries the built program, $PROGRAM.
+# Tries the built program, $PROGRAM. It runs in an empty folder.
 set -eu
 
-"$PROGRAM" --help | grep -q usage
-"$PROGRAM" < /dev/null | grep -q 'WHEELS FOR THE BAND ORGAN'
+expect_text() {
+  grep -qF -- "$1" out || { echo "expected '$1', but the output ends:"; tail -n 20 out; exit 1; }
+}
+
+"$PROGRAM" --help > out
+expect_text usage
+
+# The reply to each line arrives before the next is sent.
+mkfifo typed shown
+"$PROGRAM" < typed > shown &
+exec 3> typed 4< shown
+echo undo >&3
+timeout 20 grep -q 'nothing to undo' <&4
+exec 3>&-
+wait $!
+
+# The longest cycle that the wheels allow is 27,720 beats. Here the snare is right for all of them.
+printf '%s\n' 'tune 7' 's s 3 2' 's s 5 4' 'm s 10 5' 'm c 7 1' 'm c 8 1' 'm c 9 1' 'm c 11 1' \
+  'hint snare' | "$PROGRAM" > out
+expect_text 'The snare already matches the card.'
+
+# Bytes that aren't text, and then a line of two megabytes.
+{
+  printf '\377\000\033[2J\n'
+  printf 'strike bass 4'
+  yes ' 1' | head -n 1000000 | tr -d '\n'
+  printf '\nstrike snare 6 3\n'
+} | "$PROGRAM" > out
+expect_text "I don't understand that."
+expect_text 'The carousel turns!'
+
+# Composing always ends, and every card fits in 80 columns.
+for level in easy medium hard; do seq -f "random $level %g" 1000; done | "$PROGRAM" > out
+[ "$(grep -c '^== A card from the attic' out)" = 3000 ]
+[ "$(awk 'length > 80' out | wc -l)" -eq 0 ]
