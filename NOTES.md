@@ -16,3 +16,23 @@
 5. A hint never lies about the card, and never offers me a pin that I've already placed.
 6. If I keep following the hints, I win, whatever mess I start from.
 7. A command that's refused changes nothing.
+
+## Other rules that a player would notice
+- A notch has one hole for each drum. A pin put in a full hole replaces the one that's there, even
+  when the budget is spent.
+- Any number of the wheels may be used. Only pins are counted, and a wheel with none is ignored.
+- Any wheels that play the card win, not just the known solution. That solution isn't always the
+  shortest, and beating it earns a word of praise.
+- The budget is the known solution's pins, plus up to two spare ones on easier cards.
+- A command with several notches is one move: it happens whole or not at all, and one undo takes it
+  back. A move that would change nothing is refused.
+- If the wheels match the first time round and drift later, the board shows the round where they
+  first go wrong.
+- Wrong beats are marked only on drums that have a pin.
+- Hints are about the drum last pinned, pulled or asked about, until it's right. They lead to the
+  known solution, so they may ask for a pin to be pulled that another solution could have kept.
+- Hints and `answer` cost nothing, and every tune is open from the start.
+- Work on each card is kept until the program ends. Nothing is saved between runs.
+- `next` after the last tune gives a hard random card, and after a random card another of its level.
+  `random` alone is medium.
+- Commands ignore case, and any start of a drum's name will do. The end of input is like `quit`.
