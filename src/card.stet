@@ -1,5 +1,5 @@
 // The punched card, which is the rhythm to rebuild, and the judge that compares wheels with it.
-import ./wheels { Drum, Length, Wheels, repeats, same_place }
+import ./wheels { Drum, Length, Wheels, repeats }
 
 data Row { bass: Bool, snare: Bool, cymbal: Bool }
 
@@ -38,7 +38,6 @@ proof fn agree_after_one_cycle(card: Card, wheels: Wheels, drum: Drum, cycle: Le
 
   prove every beat: Size { wheels.sounds(drum, beat) == card.plays(drum, beat) } by {
     repeats(wheels, cycle, drum, beat)
-    same_place(beat, cycle, card.length())
   }
 }
 

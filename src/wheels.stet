@@ -114,15 +114,5 @@ pub proof fn repeats(wheels: Wheels, cycle: Length, drum: Drum, beat: Size) {
   require wheels.are_in_step(cycle)
   claim wheels.sounds(drum, beat) == wheels.sounds(drum, beat % cycle)
 
-  prove every pin in wheels.pins { pin.meets(drum, beat) == pin.meets(drum, beat % cycle) } by {
-    same_place(beat, cycle, pin.hole.size)
-  }
-}
-
-// Whole cycles make no difference to a loop whose size divides the cycle.
-pub proof fn same_place(beat: Size, cycle: Length, size: Length) {
-  require cycle % size == 0
-  claim beat % cycle % size == beat % size
-
-  prove beat == beat % cycle + (beat / cycle) * (cycle / size) * size
+  prove every pin in wheels.pins { pin.meets(drum, beat) == pin.meets(drum, beat % cycle) }
 }
