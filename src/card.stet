@@ -63,6 +63,9 @@ pub fn Card.punched_by(wheels: Wheels) -> Card {
 pub fn Card.first_slip(self, wheels: Wheels, drum: Drum) -> Size? {
   claim (result is none) == agree_forever(self, wheels, drum)
   claim if result is some(slip) { wheels.sounds(drum, slip) != @plays(drum, slip) }
+  claim if result is some(slip) {
+    every beat in 0..slip { wheels.sounds(drum, beat) == @plays(drum, beat) }
+  }
 
   cycle = wheels.cycle(@length())
   for beat in 0..cycle {

@@ -27,6 +27,17 @@ pub fn Pin.meets(self, drum: Drum, beat: Size) -> Bool {
   @hole.drum == drum and beat % @hole.size == @hole.notch
 }
 
+// Most claims are worded with `meets`, so this holds it to what the player is told: a pin acts on
+// its own drum, first on the beat of its notch, and then once in every turn of its wheel.
+pub proof fn comes_round_once_a_turn(pin: Pin, drum: Drum, beat: Size) {
+  claim pin.meets(drum, beat)
+    == if beat < pin.hole.size {
+      drum == pin.hole.drum and beat == pin.hole.notch
+    } else {
+      pin.meets(drum, beat - pin.hole.size)
+    }
+}
+
 pub type Wheels { pub readonly pins: List<Pin> }
   // A hole holds one pin.
   claim every i in 0..@pins.size {
@@ -94,6 +105,9 @@ pub fn Wheels.sounds(self, drum: Drum, beat: Size) -> Bool {
 
 // Whether every wheel that has a pin is back at its first notch after this many beats.
 pub fn Wheels.are_in_step(self, beats: Size) -> Bool {
+  // Each pin is then as far from its drum as it was at the start.
+  claim result == every pin in @pins { (beats + pin.hole.notch) % pin.hole.size == pin.hole.notch }
+
   @pins.all(pin => beats % pin.hole.size == 0)
 }
 
@@ -103,6 +117,9 @@ pub type Length = Size where it >= 1
 // beats. That's at most 27,720 loops, since every wheel's size divides that number.
 pub fn Wheels.cycle(self, length: Length = 1) -> Length {
   claim result % length == 0 and @are_in_step(result)
+
+  // It's the first time that they are.
+  claim every sooner in 1..result { sooner % length != 0 or not @are_in_step(sooner) }
 
   var beats: Length = length
   while not @are_in_step(beats) { beats += length }
