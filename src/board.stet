@@ -1,6 +1,6 @@
 // Draws the card, with what the wheels play under it.
 import ./attempt { Attempt }
-import ./card { Card }
+import ./card { Card, agree_forever }
 import ./wheels { Action, Drum, Pin, WheelSize, Wheels, largest_wheel, smallest_wheel }
 
 // With these two, a line fits in 80 columns.
@@ -78,9 +78,49 @@ fn Strip.drum_rows(self, card: Card, wheels: Wheels, drum: Drum) -> List<Text> {
   lines
 }
 
+// Every drum is right on each of the first so many beats.
+spec fn match_for(card: Card, wheels: Wheels, beats: Int) -> Bool {
+  every drum: Drum {
+    every beat: Size {
+      if beat < beats { wheels.sounds(drum, beat) == card.plays(drum, beat) }
+    }
+  }
+}
+
 // The earliest beat on which any drum is wrong.
 fn earliest_slip(card: Card, wheels: Wheels) -> Size? {
+  claim (result is none) == every drum: Drum { agree_forever(card, wheels, drum) }
+  claim if result is some(slip) {
+    match_for(card, wheels, slip) and not match_for(card, wheels, slip + 1)
+  }
+
   Drum.all.filter_map(drum => card.first_slip(wheels, drum)).min()
+}
+
+// The first beat of the round to draw. The player is told that the beats before it match.
+fn round_to_draw(card: Card, wheels: Wheels) -> Size {
+  claim result % card.length() == 0 and match_for(card, wheels, result)
+
+  // If anything is wrong, the player can see a wrong beat.
+  claim if every drum: Drum { agree_forever(card, wheels, drum) } {
+    result == 0
+  } else {
+    not match_for(card, wheels, result + card.length())
+  }
+
+  slip = earliest_slip(card, wheels) else return 0
+  slip - slip % card.length()
+}
+
+fn drums_to_draw(card: Card, wheels: Wheels) -> List<Drum> {
+  // A drum that's left out has no pins and nothing to play, so it hides no wrong beat.
+  claim every drum: Drum {
+    if not result.has(drum) {
+      wheels.pins.all(pin => pin.hole.drum != drum) and agree_forever(card, wheels, drum)
+    }
+  }
+
+  Drum.all.filter(drum => card.drums().has(drum) or wheels.pins.any(pin => pin.hole.drum == drum))
 }
 
 // Draws the card once round. If the wheels only go wrong later, it draws the round where they do.
@@ -88,7 +128,7 @@ pub fn draw(attempt: Attempt) -> List<Text> {
   card = attempt.puzzle.card
   wheels = attempt.wheels
   length = card.length()
-  start = if earliest_slip(card, wheels) is some(slip) { slip - slip % length } else { 0 }
+  start = round_to_draw(card, wheels)
 
   var lines = List<Text>()
   if start > 0 {
@@ -97,10 +137,7 @@ pub fn draw(attempt: Attempt) -> List<Text> {
     lines.push("")
   }
 
-  drums = Drum.all.filter(drum => {
-    card.drums().has(drum) or wheels.pins.any(pin => pin.hole.drum == drum)
-  })
-
+  drums = drums_to_draw(card, wheels)
   cell_width = (strip_width / length).clamp(1, 3)
   for from in start..start + length by strip_width {
     strip = Strip { from, to: min(from + strip_width, start + length), cell_width }

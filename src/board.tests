@@ -1,3 +1,5 @@
+import ./helpers { Position, model_acts, model_cycle, model_slip, model_sounds }
+import ./puzzle { Puzzle }
 import ./tunes
 import ./wheels { muffle, strike }
 
@@ -76,4 +78,114 @@ test "a fold fits the screen, and warns if the wheel doesn't divide the card" {
   lines = fold(Attempt.new(tunes.book[9].puzzle()), :cymbal, size)
   expect lines.all(line => line.size <= 80)
   expect lines.any(line => line.contains("doesn't divide 105")) == (size is not 3 | 5 | 7)
+}
+
+test "drums that drift in different rounds are shown in the earliest" {
+  // The bass first goes wrong on beat 33, and the snare on beat 21.
+  var attempt = Attempt.new(Puzzle.new(Wheels.of(tunes.book[0].pins), 2))
+  attempt.place(tunes.book[0].pins + [muffle(:bass, 11, 11), muffle(:snare, 11, 10)])
+  expect draw(attempt)[0] == "The first 12 beats match, but then the wheels drift against the card."
+}
+
+fn model_mark(pins: [Pin], drum: Drum, beat: Int) -> Str {
+  if model_sounds(pins, drum, beat) { return "x" }
+  if model_acts(pins, :strike, drum, beat) { "o" } else { "." }
+}
+
+// What each of a drum's rows has to show on these beats, by its label.
+fn model_rows(card: [Pin], placed: [Pin], drum: Drum, beats: [Int]) -> List<(Text, Text)> {
+  wanted = beats.map(beat => if model_sounds(card, drum, beat) { "x" } else { "." })
+  played = beats.map(beat => model_mark(placed, drum, beat))
+  wrong = List.filled_by(beats.size, at => {
+    if (wanted[at] == "x") == (played[at] == "x") { " " } else { "^" }
+  })
+
+  pins = placed.filter(pin => pin.hole.drum == drum)
+  var rows: List<(Text, Text)> = [("{drum.name} card", wanted.join("")), ("yours", played.join(""))]
+  if not pins.is_empty() and wrong.has("^") { rows.push(("", wrong.join(""))) }
+  for size in Set.of(pins.map(pin => Int(pin.hole.size)).sorted()) {
+    wheel = pins.filter(pin => pin.hole.size == size)
+    marks = beats.map(beat => {
+      if model_acts(wheel, :strike, drum, beat) { return "s" }
+      if model_acts(wheel, :muffle, drum, beat) { "m" } else { "-" }
+    })
+
+    rows.push(("wheel {size}", marks.join("")))
+  }
+
+  rows
+}
+
+// Reads the board back as a player would, and compares every mark and number with the model.
+fn expect_true_board(attempt: Attempt) {
+  (card, placed) = (attempt.puzzle.known.pins, attempt.wheels.pins)
+  length = model_cycle(card)
+  start = (model_slip(card, placed) else 0) / length * length
+  lines = draw(attempt)
+  expect lines.all(line => line.size <= 80)
+  if start > 0 {
+    expect lines[..2] == [
+      "The first {start} beats match, but then the wheels drift against the card.",
+      "They must agree for {model_cycle(card + placed)} beats, until all are back in step.",
+    ]
+  }
+
+  var unread = lines[if start > 0 { 2 } else { 0 }..].filter(line => line != "").reversed()
+  width = if length <= 20 { 3 } else if length <= 30 { 2 } else { 1 }
+  for beats in List.filled_by(length, at => start + at).chunks(60) {
+    ruler = unread.pop() else panic("a ruler is missing")
+    expect ruler.starts_with("beat".pad_end(17) + "{beats[0] + 1}")
+    for column in 17..ruler.size {
+      if ruler[column - 1] == ' ' and ruler[column] != ' ' {
+        expect (column - 17) % width == 0
+        expect ruler[column..].cut(' ').0 == "{beats[(column - 17) / width] + 1}"
+      }
+    }
+
+    for drum in Drum.all.filter(drum => (card + placed).any(pin => pin.hole.drum == drum)) {
+      for (label, marks) in model_rows(card, placed, drum, beats) {
+        row = (unread.pop() else panic("a row is missing")).pad_end(80)
+        expect row[..17].words().list().join(" ") == label
+        expect row[17..].trim_end()
+          == marks.char_list().map(mark => "{mark}".pad_end(width)).join("").trim_end()
+      }
+    }
+  }
+
+  expect unread == ["Pins: {placed.size} of {attempt.puzzle.budget}."]
+}
+
+test "every mark and number on the board is true" (position: Position) {
+  expect_true_board(position.attempt(spare_pins: 4))
+}
+
+test "every wheel has its row" {
+  tune = tunes.book[each(0..tunes.book.size)]
+  var attempt = Attempt.new(Puzzle.new(Wheels.of(tune.pins), 22))
+  for size in 2..=12 {
+    attempt.place([strike(:snare, size, size), muffle(:cymbal, size, 1)])
+  }
+
+  expect_true_board(attempt)
+}
+
+test "a ruler with five digits numbers every tenth beat" {
+  expect Strip { from: 9990, to: 10_020, cell_width: 1 }.ruler()
+    == "beat             9991      10001     10011"
+}
+
+test "every mark in a fold is true" (position: Position, drum: Drum, size: WheelSize) {
+  attempt = position.attempt(spare_pins: 4)
+  (card, placed) = (attempt.puzzle.known.pins, attempt.wheels.pins)
+  length = model_cycle(card)
+  lines = fold(attempt, drum, size)
+  turns = length.ceil_div(size)
+  expect lines.size == 2 + turns + Int(length % size != 0)
+  for turn in 0..turns {
+    beats = List.filled_by(min(size, length - turn * size), notch => turn * size + notch)
+    expect lines[2 + turn].words().list().join("")
+      == "{beats[0] + 1}"
+        + beats.map(beat => if model_sounds(card, drum, beat) { "x" } else { "." }).join("")
+        + beats.map(beat => model_mark(placed, drum, beat)).join("")
+  }
 }

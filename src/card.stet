@@ -22,6 +22,16 @@ pub fn Card.plays(self, drum: Drum, beat: Size) -> Bool {
 
 // The drums that the card plays at least once.
 pub fn Card.drums(self) -> List<Drum> {
+  claim every drum: Drum {
+    result.has(drum) == any beat: Size { @plays(drum, beat) }
+  }
+
+  prove every drum: Drum {
+    every beat: Size {
+      if @plays(drum, beat) { @plays(drum, @beats()[beat % @length()]) }
+    }
+  }
+
   Drum.all.filter(drum => @beats().any(beat => @plays(drum, beat)))
 }
 

@@ -1,6 +1,56 @@
-import ./wheels { Drum, Wheels }
+import ./attempt { Attempt }
+import ./puzzle { Puzzle }
+import ./tunes
+import ./wheels { Action, Drum, Pin, Wheels }
 
 // What a drum plays in its first beats, such as "x..x..".
 pub fn rhythm(wheels: Wheels, drum: Drum, beats: Size) -> Text {
   List.filled_by(beats, beat => if wheels.sounds(drum, beat) { "x" } else { "." }).join("")
+}
+
+// A plain model of the organ, which shares no code with the real one. A card is the pins that
+// punched it.
+
+pub fn model_acts(pins: [Pin], action: Action, drum: Drum, beat: Int) -> Bool {
+  pins.any(pin => {
+    pin.action == action and pin.hole.drum == drum and (beat - pin.hole.notch) % pin.hole.size == 0
+  })
+}
+
+pub fn model_sounds(pins: [Pin], drum: Drum, beat: Int) -> Bool {
+  model_acts(pins, :strike, drum, beat) and not model_acts(pins, :muffle, drum, beat)
+}
+
+pub fn model_cycle(pins: [Pin]) -> Int {
+  var cycle = 1
+  for pin in pins { cycle = cycle / cycle.gcd(pin.hole.size) * pin.hole.size }
+  cycle
+}
+
+pub fn model_slip(card: [Pin], placed: [Pin]) -> Int? {
+  for beat in 0..model_cycle(card + placed) {
+    if Drum.all.any(drum => model_sounds(card, drum, beat) != model_sounds(placed, drum, beat)) {
+      return beat
+    }
+  }
+
+  none
+}
+
+type TuneNumber = Int where 0 <= it < tunes.book.size
+type Few = List<Pin> where it.size <= 4
+
+// A tune's solution, less a few pins and plus a few others. Wholly random pins would nearly always
+// go wrong within a beat or two.
+pub data Position { tune: TuneNumber, left_out: List<u8>, added: Few }
+
+pub fn Position.attempt(self, spare_pins: u8) -> Attempt {
+  solution = tunes.book[@tune].pins
+  left_out = @left_out.first_items(3).map(number => solution[Int(number) % solution.size])
+  var attempt = Attempt.new(Puzzle.new(Wheels.of(solution), spare_pins))
+  for pin in solution.filter(pin => not left_out.has(pin)) + @added {
+    attempt.place([pin]) catch :over_budget(_) | :no_change {}
+  }
+
+  attempt
 }
