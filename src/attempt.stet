@@ -11,6 +11,8 @@ pub type Attempt { pub readonly puzzle: Puzzle, pub readonly wheels: Wheels, pas
 pub type Refusal = over_budget(needed: Int) | empty_hole(Hole) | no_change | nothing_to_undo
 
 pub fn Attempt.new(take puzzle: Puzzle) -> Attempt {
+  claim result.puzzle == old puzzle and result.wheels.pins.is_empty() and result.past.is_empty()
+
   Attempt { puzzle, wheels: Wheels.new(), past: [] }
 }
 
@@ -20,31 +22,94 @@ pub fn Attempt.is_won(self) -> Bool {
   @puzzle.card.is_played_by(@wheels)
 }
 
+// One move was made on the same puzzle, and it's the next that an undo will take back.
+pub spec fn is_move(before: Attempt, after: Attempt) -> Bool {
+  after.puzzle == before.puzzle and after.past == before.past + [before.wheels]
+}
+
 // Every move goes through here, so that it's held to the budget and can be undone.
 fn Attempt.move_to(edit self, take next: Wheels) {
   claim succeeds == (old next.pins.size <= @puzzle.budget and old next != old @wheels)
-  claim if succeeds { @wheels == old next } else { self == old self }
+  claim if succeeds { @wheels == old next and is_move(old self, self) } else { self == old self }
 
   if next.pins.size > @puzzle.budget { fail Refusal.over_budget(next.pins.size) }
   if next == @wheels { fail Refusal.no_change }
   @past.push(replace(edit @wheels, next))
 }
 
+// How many pins the wheels would carry with these too, if each is for a different hole.
+pub spec fn pins_needed(wheels: Wheels, pins: [Pin]) -> Int {
+  wheels.pins.size + pins.count(pin => not wheels.is_filled(pin.hole))
+}
+
+// The new pins are in, with the old ones whose holes they didn't want, and no others.
+pub spec fn are_placed(pins: [Pin], before: Wheels, after: Wheels) -> Bool {
+  every pin: Pin {
+    after.pins.has(pin)
+      == (pins.has(pin) or (before.pins.has(pin) and pins.all(new => new.hole != pin.hole)))
+  }
+}
+
 // Places all of these pins, or none of them.
 pub fn Attempt.place(edit self, pins: [Pin]) {
-  claim if fails { self == old self }
+  proved require pins.all_distinct(pin => pin.hole)
+  spec before = old @wheels
+  spec needed = pins_needed(before, pins)
+  claim succeeds == (needed <= @puzzle.budget and pins.any(pin => not before.pins.has(pin)))
+  claim if succeeds {
+    are_placed(pins, before, @wheels) and @wheels.pins.size == needed
+  }
+
+  claim if succeeds { is_move(old self, self) } else { self == old self }
 
   var next = @wheels
-  for pin in pins { next.put(pin) }
+  for at, pin in pins {
+    invariant are_placed(pins[..at], before, next)
+    invariant next.pins.size == pins_needed(before, pins[..at])
+    invariant if pins[..at].all(done => before.pins.has(done)) { next == before }
+
+    prove pins[..at].all(done => done.hole != pin.hole)
+    prove if next.is_filled(pin.hole) { before.is_filled(pin.hole) } by {
+      prove every other in next.pins {
+        if other.hole == pin.hole { before.pins.has(other) }
+      }
+    }
+
+    prove if before.is_filled(pin.hole) { next.is_filled(pin.hole) } by {
+      prove every other in before.pins {
+        if other.hole == pin.hole { next.pins.has(other) }
+      }
+    }
+
+    prove pins_needed(before, pins[..at + 1])
+      == pins_needed(before, pins[..at]) + Int(not before.is_filled(pin.hole))
+    next.put(pin)
+  }
+
   @move_to(next)
+}
+
+// These holes are empty, and the others are as they were.
+pub spec fn are_emptied(holes: [Hole], before: Wheels, after: Wheels) -> Bool {
+  every pin: Pin {
+    after.pins.has(pin) == (before.pins.has(pin) and not holes.has(pin.hole))
+  }
 }
 
 // Empties all of these holes, or none of them.
 pub fn Attempt.pull(edit self, holes: [Hole]) {
-  claim if fails { self == old self }
+  proved require holes.all_distinct(hole => hole)
+  spec before = old @wheels
+  claim succeeds == (not holes.is_empty() and holes.all(hole => before.is_filled(hole)))
+  claim if succeeds { are_emptied(holes, before, @wheels) }
+  claim if succeeds { is_move(old self, self) } else { self == old self }
 
   var next = @wheels
-  for hole in holes {
+  for at, hole in holes {
+    invariant are_emptied(holes[..at], before, next)
+    invariant next.pins.size == before.pins.size - at
+    invariant holes[..at].all(done => before.is_filled(done))
+
     if not next.pull(hole) { fail Refusal.empty_hole(hole) }
   }
 
@@ -53,13 +118,15 @@ pub fn Attempt.pull(edit self, holes: [Hole]) {
 
 pub fn Attempt.clear(edit self) {
   claim @wheels.pins.is_empty()
-  claim if fails { self == old self }
+  claim fails == (old @wheels).pins.is_empty()
+  claim if succeeds { is_move(old self, self) } else { self == old self }
 
   @move_to(Wheels.new())
 }
 
 pub fn Attempt.undo(edit self) {
-  claim if fails { self == old self }
+  claim fails == (old @past).is_empty()
+  claim if succeeds { is_move(self, old self) } else { self == old self }
 
   @wheels = @past.pop() else fail Refusal.nothing_to_undo
 }

@@ -52,6 +52,8 @@ fn parse_hole(drum: Drum, size: WheelSize, word: Str) -> Hole {
 
 // Reads DRUM WHEEL NOTCH..., in which a notch that's named twice counts once.
 fn parse_holes(verb: Str, words: [Str]) -> List<Hole> {
+  claim if succeeds { result.all_distinct(hole => hole) }
+
   if words.size < 3 {
     fail Mistake { message: "Name a drum, a wheel and a notch, as in: {verb} bass 4 1" }
   }
@@ -85,7 +87,18 @@ fn parse_random(words: [Str]) -> Command {
   fail Mistake { message: "Choose easy, medium or hard, and a number if you like: random hard 7" }
 }
 
+// A move names each hole once, so that it can't contradict itself.
+pub spec fn is_well_formed(order: Command) -> Bool {
+  match order {
+    :place(pins) => pins.all_distinct(pin => pin.hole)
+    :pull(holes) => holes.all_distinct(hole => hole)
+    else => true
+  }
+}
+
 pub fn parse(line: Str) -> Command {
+  claim if succeeds { is_well_formed(result) }
+
   lowered = line.lower_ascii()
   words = lowered.words().list()
   match words {

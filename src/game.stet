@@ -77,6 +77,8 @@ pub fn Game.respond(edit self, line: Str) -> List<Text> {
 }
 
 fn Game.obey(edit self, order: Command) -> List<Text> {
+  proved require command.is_well_formed(order)
+
   // A command that's refused changes nothing.
   claim if fails { identical(self, old self) }
 

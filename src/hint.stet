@@ -60,8 +60,7 @@ fn explain_first_slip(attempt: Attempt, drum: Drum) -> Hint? {
 }
 
 fn has_room_for(attempt: Attempt, pin: Pin) -> Bool {
-  pins = attempt.wheels.pins
-  pins.size < attempt.puzzle.budget or pins.any(other => other.hole == pin.hole)
+  attempt.wheels.pins.size < attempt.puzzle.budget or attempt.wheels.is_filled(pin.hole)
 }
 
 fn pins_on(wheels: Wheels, drum: Drum) -> Int { wheels.pins.count(pin => pin.hole.drum == drum) }

@@ -57,12 +57,17 @@ pub fn Wheels.of(pins: [Pin]) -> Wheels {
   wheels
 }
 
+pub fn Wheels.is_filled(self, hole: Hole) -> Bool { @pins.any(pin => pin.hole == hole) }
+
 // Puts a pin in its hole, in place of any that's there.
 pub fn Wheels.put(edit self, pin: Pin) {
   claim @pins.has(pin)
   claim every other: Pin {
     if other.hole != pin.hole { @pins.has(other) == (old @pins).has(other) }
   }
+
+  claim @pins.size == (old @pins).size + Int(not (old self).is_filled(pin.hole))
+  claim (self == old self) == (old @pins).has(pin)
 
   if @pins.find_where(other => other.hole == pin.hole) is some(at) {
     @pins[at] = pin
@@ -73,6 +78,8 @@ pub fn Wheels.put(edit self, pin: Pin) {
 
 // Takes the pin out of a hole, or returns false if it was empty.
 pub fn Wheels.pull(edit self, hole: Hole) -> Bool {
+  claim result == (old self).is_filled(hole)
+  claim @pins.size == (old @pins).size - Int(result)
   claim every pin: Pin {
     @pins.has(pin) == ((old @pins).has(pin) and pin.hole != hole)
   }
