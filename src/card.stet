@@ -54,6 +54,7 @@ proof fn agree_after_one_cycle(card: Card, wheels: Wheels, drum: Drum, cycle: Le
 // Punches a card with one full cycle of these wheels.
 pub fn Card.punched_by(wheels: Wheels) -> Card {
   claim every drum: Drum { agree_forever(result, wheels, drum) }
+  claim result.length() == wheels.cycle()
 
   rows = List.filled_by(wheels.cycle(), beat => Row {
     bass: wheels.sounds(:bass, beat),

@@ -1,7 +1,7 @@
 // Finds something for the player to notice. Each hint explains a drum's first wrong beat, and is a
 // step towards the known solution, so following them always ends in a win.
 import ./attempt { Attempt }
-import ./card { agree_forever }
+import ./card { Card, agree_forever }
 import ./wheels { Drum, Pin, Wheels }
 
 pub type Hint =
@@ -9,32 +9,42 @@ pub type Hint =
   | clash(Pin, beat: Size)  // a pin of the player's that goes against the card on this beat
   | no_room(Pin)            // a pin to give up, since the budget is spent
 
+// All that the player may be told about a hint is so.
+pub spec fn is_true(hint: Hint, attempt: Attempt) -> Bool {
+  card = attempt.puzzle.card
+  placed = attempt.wheels.pins
+  solution = attempt.puzzle.known.pins
+  match hint {
+    // A regularity is new to the player, and belongs to a solution.
+    :unused(pin) => not placed.has(pin) and solution.has(pin) and is_regularity(pin, card)
+
+    // The player is never told to pull a pin of the known solution, or one that isn't there.
+    :clash(pin, beat) => placed.has(pin) and not solution.has(pin) and fights(pin, card, beat)
+    :no_room(pin) =>
+      placed.has(pin) and not solution.has(pin) and placed.size == attempt.puzzle.budget
+  }
+}
+
+// It falls on the same beats each time the card goes round. A pulse is one that the card plays at
+// least once, and a silence is one that it never breaks.
+pub spec fn is_regularity(pin: Pin, card: Card) -> Bool {
+  is_heard = any beat: Size {
+    pin.meets(pin.hole.drum, beat) and card.plays(pin.hole.drum, beat)
+  }
+
+  card.length() % pin.hole.size == 0 and is_heard == (pin.action == :strike)
+}
+
+// The pin strikes a rest, or muffles a beat that the card plays.
+pub spec fn fights(pin: Pin, card: Card, beat: Size) -> Bool {
+  pin.meets(pin.hole.drum, beat) and card.plays(pin.hole.drum, beat) == (pin.action == :muffle)
+}
+
 // Returns none if the drum is already right.
 pub fn for_drum(attempt: Attempt, drum: Drum) -> Hint? {
-  spec card = attempt.puzzle.card
-  spec placed = attempt.wheels.pins
-  spec solution = attempt.puzzle.known.pins
-  claim (result is none) == agree_forever(card, attempt.wheels, drum)
-
-  // A regularity is new to the player, and belongs to a solution.
-  claim if result is some(:unused(pin)) { not placed.has(pin) and solution.has(pin) }
-
-  // A silence that's pointed out is one that the card never breaks.
-  claim if result is some(:unused(pin)) and pin.action == :muffle {
-    every beat: Size {
-      if pin.meets(drum, beat) { not card.plays(drum, beat) }
-    }
-  }
-
-  // A pin that's blamed really does go against the card.
-  claim if result is some(:clash(pin, beat)) {
-    pin.meets(drum, beat) and card.plays(drum, beat) == (pin.action == :muffle)
-  }
-
-  // The player is never told to pull a pin of the known solution, or one that isn't there.
-  claim if result is some(:clash(pin, _) | :no_room(pin)) {
-    placed.has(pin) and not solution.has(pin)
-  }
+  claim (result is none) == agree_forever(attempt.puzzle.card, attempt.wheels, drum)
+  claim if result is some(hint) { is_true(hint, attempt) }
+  claim if result is some(:unused(pin) | :clash(pin, _)) { pin.hole.drum == drum }
 
   hint = try explain_first_slip(attempt, drum)
   if hint is :unused(pin) and not has_room_for(attempt, pin) {
@@ -80,6 +90,10 @@ fn pin_to_give_up(attempt: Attempt, mending: Drum) -> Pin {
 pub fn starting_with(attempt: Attempt, preferred: Drum) -> Hint? {
   claim (result is none)
     == every drum: Drum { agree_forever(attempt.puzzle.card, attempt.wheels, drum) }
+  claim if result is some(hint) { is_true(hint, attempt) }
+  claim if not agree_forever(attempt.puzzle.card, attempt.wheels, preferred) {
+    result == for_drum(attempt, preferred)
+  }
 
   for_drum(attempt, preferred)
     else for_drum(attempt, :bass)
