@@ -1,10 +1,10 @@
 // The punched card, which is the rhythm to rebuild, and the judge that compares wheels with it.
-import ./wheels { Drum, Length, Wheels, repeats }
+import ./wheels { Drum, Length, Wheels, longest_cycle, repeats }
 
 data Row { bass: Bool, snare: Bool, cymbal: Bool }
 
 // One row for each beat. A card is a loop, so its first row follows its last.
-pub type Card { rows: List<Row> } where rows.size >= 1
+pub type Card { rows: List<Row> } where 1 <= rows.size <= longest_cycle
 
 pub fn Card.length(self) -> Length { @rows.size }
 

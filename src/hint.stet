@@ -42,12 +42,15 @@ pub spec fn fights(pin: Pin, card: Card, beat: Size) -> Bool {
 
 // Returns none if the drum is already right.
 pub fn for_drum(attempt: Attempt, drum: Drum) -> Hint? {
+  claim never panics
+  claim terminates
   claim (result is none) == agree_forever(attempt.puzzle.card, attempt.wheels, drum)
   claim if result is some(hint) { is_true(hint, attempt) }
   claim if result is some(:unused(pin) | :clash(pin, _)) { pin.hole.drum == drum }
 
   hint = try explain_first_slip(attempt, drum)
   if hint is :unused(pin) and not has_room_for(attempt, pin) {
+    proof one_is_a_stray(attempt.wheels, attempt.puzzle.known, pin)
     return :no_room(pin_to_give_up(attempt, drum))
   }
 
@@ -73,6 +76,14 @@ fn has_room_for(attempt: Attempt, pin: Pin) -> Bool {
   attempt.wheels.pins.size < attempt.puzzle.budget or attempt.wheels.is_filled(pin.hole)
 }
 
+// Wheels that have as many pins as the solution, but lack one of its own, have some other pin.
+proof fn one_is_a_stray(wheels: Wheels, known: Wheels, missing: Pin) {
+  require known.pins.size <= wheels.pins.size, known.pins.has(missing), not wheels.pins.has(missing)
+  claim wheels.pins.any(pin => not known.pins.has(pin))
+
+  if wheels.pins.all(pin => known.pins.has(pin)) { pigeonhole(wheels.pins, pin => pin, known.pins) }
+}
+
 fn pins_on(wheels: Wheels, drum: Drum) -> Int { wheels.pins.count(pin => pin.hole.drum == drum) }
 
 // Prefers a drum that has more than its share of pins, and then the drum that's being mended. That
@@ -88,6 +99,8 @@ fn pin_to_give_up(attempt: Attempt, mending: Drum) -> Pin {
 
 // A hint for this drum if it needs one, or else for another. Returns none once the puzzle is won.
 pub fn starting_with(attempt: Attempt, preferred: Drum) -> Hint? {
+  claim never panics
+  claim terminates
   claim (result is none)
     == every drum: Drum { agree_forever(attempt.puzzle.card, attempt.wheels, drum) }
   claim if result is some(hint) { is_true(hint, attempt) }

@@ -3,6 +3,7 @@
 
 pub const smallest_wheel = 2
 pub const largest_wheel = 12
+pub const longest_cycle = 27_720  // Every wheel's size divides this.
 
 pub type Drum = bass | snare | cymbal
 pub type Action = strike | muffle
@@ -121,15 +122,26 @@ pub fn Wheels.are_in_step(self, beats: Size) -> Bool {
 pub type Length = Size where it >= 1
 
 // How many beats it takes until the wheels are in step with each other, and with a loop of `length`
-// beats. That's at most 27,720 loops, since every wheel's size divides that number.
+// beats.
 pub fn Wheels.cycle(self, length: Length = 1) -> Length {
+  require length <= longest_cycle
+  claim never panics
+  claim terminates
+  claim result <= longest_cycle * length
   claim result % length == 0 and @are_in_step(result)
 
   // It's the first time that they are.
   claim every sooner in 1..result { sooner % length != 0 or not @are_in_step(sooner) }
 
+  prove every size: WheelSize { longest_cycle * length % size == 0 } by { cases size }
   var beats: Length = length
-  while not @are_in_step(beats) { beats += length }
+  while not @are_in_step(beats) {
+    invariant beats % length == 0 and beats <= longest_cycle * length
+    decreases longest_cycle * length - beats
+
+    beats += length
+  }
+
   beats
 }
 
