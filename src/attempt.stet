@@ -102,6 +102,7 @@ pub fn Attempt.pull(edit self, holes: [Hole]) {
   spec before = old @wheels
   claim succeeds == (not holes.is_empty() and holes.all(hole => before.is_filled(hole)))
   claim if succeeds { are_emptied(holes, before, @wheels) }
+  claim if succeeds { @wheels.pins.size == before.pins.size - holes.size }
   claim if succeeds { is_move(old self, self) } else { self == old self }
 
   var next = @wheels

@@ -1,6 +1,6 @@
 // Finds something for the player to notice. Each hint explains a drum's first wrong beat, and is a
 // step towards the known solution, so following them always ends in a win.
-import ./attempt { Attempt }
+import ./attempt { Attempt, pins_needed }
 import ./card { Card, agree_forever }
 import ./wheels { Drum, Pin, Wheels }
 
@@ -15,8 +15,11 @@ pub spec fn is_true(hint: Hint, attempt: Attempt) -> Bool {
   placed = attempt.wheels.pins
   solution = attempt.puzzle.known.pins
   match hint {
-    // A regularity is new to the player, and belongs to a solution.
-    :unused(pin) => not placed.has(pin) and solution.has(pin) and is_regularity(pin, card)
+    // A regularity is new to the player and belongs to a solution, and there's room for its pin.
+    :unused(pin) => not placed.has(pin)
+      and solution.has(pin)
+      and is_regularity(pin, card)
+      and pins_needed(attempt.wheels, [pin]) <= attempt.puzzle.budget
 
     // The player is never told to pull a pin of the known solution, or one that isn't there.
     :clash(pin, beat) => placed.has(pin) and not solution.has(pin) and fights(pin, card, beat)
