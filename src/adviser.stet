@@ -3,7 +3,7 @@
 import ./attempt { Attempt }
 import ./card { Card }
 import ./command { line_to_place, line_to_pull }
-import ./hint { Hint }
+import ./hint { Hint, fights, is_regularity }
 import ./wheels { Drum, Pin }
 
 pub type Adviser {
@@ -29,6 +29,9 @@ pub fn Adviser.nudge(self, attempt: Attempt) -> Text? {
 }
 
 pub fn Adviser.ask(edit self, attempt: Attempt) -> List<Text> {
+  // The move is only given away if the last thing asked for was its clue.
+  claim before spell_out(_, given) { (old @last_asked) == given }
+
   found = hint.starting_with(attempt, @drum)
     else return ["You need no hint: the organ is playing the card."]
   is_repeat = @last_asked == found
@@ -59,6 +62,9 @@ fn clue(found: Hint) -> Text {
 }
 
 fn spell_out(card: Card, found: Hint) -> List<Text> {
+  proved require if found is :unused(pin) { is_regularity(pin, card) }
+  proved require if found is :clash(pin, beat) { fights(pin, card, beat) }
+
   match found {
     :unused(pin) => regularity(card, pin) + ["Try: {line_to_place(pin)}"]
     :clash(pin, beat) => {
@@ -76,13 +82,39 @@ fn spell_out(card: Card, found: Hint) -> List<Text> {
   }
 }
 
-// A pulse's exceptions are read off the card, so that what's said is true of it.
+// The beats of the first time round on which the card rests, though the pin comes round.
+fn exceptions(card: Card, pin: Pin) -> List<Size> {
+  proved require card.length() % pin.hole.size == 0
+  spec drum = pin.hole.drum
+  claim every beat in result { beat < card.length() and pin.meets(drum, beat) }
+
+  // They're the only exceptions, however long the organ runs.
+  claim every beat: Size {
+    if pin.meets(drum, beat) { card.plays(drum, beat) != result.has(beat % card.length()) }
+  }
+
+  prove every beat: Size {
+    first = beat % card.length()
+    card.beats().has(first)
+      and pin.meets(drum, first) == pin.meets(drum, beat)
+      and card.plays(drum, first) == card.plays(drum, beat)
+  } by {
+    prove card.beats()[beat % card.length()] == beat % card.length()
+  }
+
+  card.beats().filter(beat => {
+    pin.meets(pin.hole.drum, beat) and not card.plays(pin.hole.drum, beat)
+  })
+}
+
 fn regularity(card: Card, pin: Pin) -> List<Text> {
+  proved require is_regularity(pin, card)
+
   drum = pin.hole.drum
   when = "every {pin.hole.size} beats, starting on beat {pin.hole.notch + 1}"
   if pin.action == :muffle { return ["The {drum.name} is silent {when}."] }
 
-  rests = card.beats().filter(beat => pin.meets(drum, beat) and not card.plays(drum, beat))
+  rests = exceptions(card, pin)
   if rests.is_empty() { return ["The {drum.name} sounds {when}."] }
 
   var lines: List<Text> = ["The {drum.name} sounds {when}, but is muffled on:"]
