@@ -11,6 +11,9 @@ pub type Adviser {
   last_asked: Hint? = none,
 }
 
+// Nothing has been asked yet, so the next hint can only be a clue.
+pub spec fn Adviser.is_fresh(self) -> Bool { @last_asked is none }
+
 pub fn Adviser.new() -> Adviser { Adviser {} }
 
 pub fn Adviser.listen_to(edit self, drum: Drum) { @drum = drum }

@@ -125,8 +125,10 @@ pub fn Attempt.clear(edit self) {
   @move_to(Wheels.new())
 }
 
+pub spec fn Attempt.can_undo(self) -> Bool { not @past.is_empty() }
+
 pub fn Attempt.undo(edit self) {
-  claim fails == (old @past).is_empty()
+  claim succeeds == (old self).can_undo()
   claim if succeeds { is_move(self, old self) } else { self == old self }
 
   @wheels = @past.pop() else fail Refusal.nothing_to_undo

@@ -1,12 +1,14 @@
 // A sitting at the organ: takes the player's commands, and gives back the lines to print.
 import random { Rng }
 import ./adviser { Adviser }
-import ./attempt { Attempt, Refusal }
+import ./attempt { Attempt, Refusal, are_emptied, are_placed, is_move, pins_needed }
 import ./board
+import ./card { agree_forever }
 import ./command { Command, Mistake, TuneIndex, line_to_place }
 import ./composer { Level }
 import ./puzzle { Puzzle }
 import ./tunes
+import ./wheels { Drum }
 
 const introduction = """
   WHEELS FOR THE BAND ORGAN
@@ -57,6 +59,14 @@ pub type Game {
   rng: Rng,
   pub readonly is_over: Bool = false,
 }
+  // Work is never filed under another card's name.
+  claim @attempt.puzzle == @source.puzzle()
+  claim every source, attempt in @shelf { attempt.puzzle == source.puzzle() }
+
+// The player's work on a card, or none if they've never turned to it.
+spec fn Game.work_on(self, source: Source) -> Attempt? {
+  if source == @source { @attempt } else { @shelf.get(source) }
+}
 
 // The seed only picks the numbers of random cards.
 pub fn Game.new(seed: u64 = 0) -> Game {
@@ -68,6 +78,9 @@ pub fn Game.welcome(self) -> List<Text> { [introduction, ""] + @opening() }
 
 // Answers one line from the player.
 pub fn Game.respond(edit self, line: Str) -> List<Text> {
+  // A line that isn't understood, or is refused, changes nothing.
+  claim Game.obey returned _ or identical(self, old self)
+
   @obey(command.parse(line)) catch e {
     match e {
       Mistake(mistake) => [mistake.message]
@@ -81,6 +94,39 @@ fn Game.obey(edit self, order: Command) -> List<Text> {
 
   // A command that's refused changes nothing.
   claim if fails { identical(self, old self) }
+
+  // Only a move can be refused, and only for these reasons.
+  spec before = old @attempt
+  claim succeeds == match order {
+    :place(pins) => pins_needed(before.wheels, pins) <= before.puzzle.budget
+      and pins.any(pin => not before.wheels.pins.has(pin))
+    :pull(holes) => not holes.is_empty() and holes.all(hole => before.wheels.is_filled(hole))
+    :undo => before.can_undo()
+    :clear => not before.wheels.pins.is_empty()
+    else => true
+  }
+
+  // A move does as it says, and no other command touches the work on this card.
+  claim if succeeds {
+    match order {
+      :place(pins) => is_move(before, @attempt) and are_placed(pins, before.wheels, @attempt.wheels)
+      :pull(holes) =>
+        is_move(before, @attempt) and are_emptied(holes, before.wheels, @attempt.wheels)
+      :undo => is_move(@attempt, before)
+      :clear => is_move(before, @attempt) and @attempt.wheels.pins.is_empty()
+      else => @work_on(old @source) == before
+    }
+  }
+
+  // No command touches the work on another.
+  claim every source: Source {
+    if source != old @source and (old self).work_on(source) is some(work) {
+      @work_on(source) == work
+    }
+  }
+
+  // The first hint after a change of cards is only a clue.
+  claim if @source != old @source { @adviser.is_fresh() }
 
   match order {
     :place(pins) => {
@@ -137,6 +183,12 @@ fn Game.following(edit self) -> Source {
 }
 
 fn Game.turn_to(edit self, source: Source) -> List<Text> {
+  claim @source == source and @adviser.is_fresh()
+  claim if (old self).work_on(source) is none { @attempt.wheels.pins.is_empty() }
+  claim every kept: Source {
+    if (old self).work_on(kept) is some(work) { @work_on(kept) == work }
+  }
+
   @shelf[@source] = @attempt
   @attempt = @shelf.swap_remove(source) else Attempt.new(source.puzzle())
   @source = source
@@ -162,6 +214,8 @@ fn Game.position(self) -> List<Text> {
 }
 
 fn victory(attempt: Attempt) -> List<Text> {
+  proved require every drum: Drum { agree_forever(attempt.puzzle.card, attempt.wheels, drum) }
+
   cycle = attempt.wheels.cycle(attempt.puzzle.card.length())
   known = attempt.puzzle.known.pins.size
   used = attempt.wheels.pins.size

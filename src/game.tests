@@ -108,3 +108,15 @@ test "typing what the hints say wins a random card" (level: Level, number: Int) 
   game.obey_hints()
   expect game.play(["show"]).contains(won)
 }
+
+test "the first hint on a card is only a clue, even if the last card's was the same" {
+  // Tunes 2 and 5 both start with a bass pulse every 3 beats.
+  clue = reply_to(["tune 2", "hint"])
+  expect clue.ends_with("Ask again for the move.")
+  expect reply_to(["tune 5", "hint", "tune 2", "hint"]) == clue
+  expect reply_to(["tune 2", "hint", "hint", "tune 1", "tune 2", "hint"]) == clue
+}
+
+test "hints on a new card start from the bass" {
+  expect reply_to(["s s 6 3", "tune 6"]) == reply_to(["tune 6"])
+}
