@@ -1,4 +1,6 @@
-import ./wheels { Wheels, strike }
+import ./helpers { model_cycle, model_slip, model_sounds }
+import ./hint { Hint }
+import ./wheels { Action, Hole, Pin, Wheels, strike }
 
 // Plays these lines, and returns the reply to the last.
 fn Game.play(edit self, lines: [Str]) -> Text {
@@ -119,4 +121,191 @@ test "the first hint on a card is only a clue, even if the last card's was the s
 
 test "hints on a new card start from the bass" {
   expect reply_to(["s s 6 3", "tune 6"]) == reply_to(["tune 6"])
+}
+
+// With few cards, wheels and notches, generated steps often meet the same ones.
+type Small = Int where 0 <= it <= 2
+type Notches = List<Small> where 1 <= it.size <= 3
+
+type Step =
+  | place(Action, Drum, wheel: Small, Notches)
+  | pull(Drum, wheel: Small, Notches)
+  | place_next_of_solution
+  | pull_oldest
+  | undo
+  | clear
+  | tune(Small)
+  | random(Small)
+  | hint(Drum?)
+  | hint_twice
+  | look(Small)
+  | nonsense
+
+// A plain model of a sitting. For each card it keeps every position that an undo could reach, and
+// the last of them is what's on the wheels.
+type Model {
+  game: Game = Game.new(),
+  card: Text = "tune 1",
+  positions: Map<Text, List<List<Pin>>> = Map.of_pairs([("tune 1", [[]])]),
+  drum: Drum = :bass,
+  last_hint: Hint? = none,
+}
+
+fn Model.placed(self) -> List<Pin> { @positions[@card].last() else panic("there's always one") }
+
+fn Model.solution(self) -> List<Pin> { @game.attempt.puzzle.known.pins }
+
+fn Model.is_wrong(self, drum: Drum) -> Bool {
+  on_drum = (@solution() + @placed()).filter(pin => pin.hole.drum == drum)
+  List
+    .filled_by(model_cycle(on_drum), beat => beat)
+    .any(beat => model_sounds(@solution(), drum, beat) != model_sounds(@placed(), drum, beat))
+}
+
+// The reply ends with the board, and then either a true win or a nudge about the right drum.
+fn Model.expect_board(self, reply: Str) {
+  below = reply.cut_text(board.draw(@game.attempt).join("\n") + "\n").1 else panic("no board")
+  if model_slip(@solution(), @placed()) is none {
+    cycle = model_cycle(@solution() + @placed())
+    expect below.starts_with("*** {won} All {cycle} beats match,") and not below.contains("hint")
+  } else {
+    expect below.lines().size == 1 and below.ends_with("Type hint for more.")
+    expect not @is_wrong(@drum) or below.contains(@drum.name) or below.contains("out of pins")
+  }
+}
+
+fn Model.move(edit self, line: Str, next: [Pin], drum: Drum) {
+  budget = @game.attempt.puzzle.budget
+  reply = @game.play([line])
+  if next.size > budget {
+    expect reply == "That makes {next.size} pins, and you have only {budget}. Pull one, or undo."
+  } else if Set.of(next) == Set.of(@placed()) {
+    expect reply == "The wheels are already that way."
+  } else {
+    @positions[@card].push(next)
+    @drum = drum
+    @expect_board(reply)
+  }
+}
+
+fn line_for(verb: Str, holes: [Hole]) -> Text {
+  notches = holes.map(hole => "{hole.notch + 1}").join(" ")
+  "{verb} {holes[0].drum.name} {holes[0].size} {notches}"
+}
+
+fn Model.place(edit self, action: Action, holes: [Hole]) {
+  var next = @placed()
+  for hole in holes {
+    next.retain(pin => pin.hole != hole)
+    next.push(Pin { action, hole })
+  }
+
+  @move(line_for(action.name, holes), next, holes[0].drum)
+}
+
+fn Model.pull(edit self, holes: [Hole]) {
+  line = line_for("pull", holes)
+  if holes.first_where(hole => @placed().all(pin => pin.hole != hole)) is some(empty) {
+    expect @game.play([line])
+      == "There's no {empty.drum.name} pin at notch {empty.notch + 1} of wheel {empty.size}."
+  } else {
+    @move(line, @placed().filter(pin => not holes.has(pin.hole)), holes[0].drum)
+  }
+}
+
+fn Model.undo(edit self) {
+  reply = @game.play(["undo"])
+  if @positions[@card].size == 1 {
+    expect reply == "There's nothing to undo."
+  } else {
+    _ = @positions[@card].pop()
+    @expect_board(reply)
+  }
+}
+
+fn Model.turn_to(edit self, line: Str) {
+  reply = @game.play([line])
+  @card = line
+  _ = @positions.get_or_insert(line, [[]])
+  @drum = :bass
+  @last_hint = none
+  expect reply.lower_ascii().contains(line)
+  @expect_board(reply)
+}
+
+// A move is given just when its clue was the last one given on this card.
+fn Model.hint(edit self, about: Drum?) {
+  reply = @game.play(["hint " + (about.map(drum => drum.name) else "")])
+  if about is some(drum) {
+    expect (reply == "The {drum.name} already matches the card.") == not @is_wrong(drum)
+    if not @is_wrong(drum) { return }
+    @drum = drum
+  }
+
+  is_won = model_slip(@solution(), @placed()) is none
+  expect reply.starts_with("You need no hint") == is_won
+  if is_won { return }
+
+  // A new adviser gives the clue and then the move, in words that adviser.tests checks.
+  var adviser = Adviser.new()
+  adviser.listen_to(@drum)
+  clue = adviser.ask(@game.attempt).join("\n")
+  move = adviser.ask(@game.attempt).join("\n")
+  found = hint.starting_with(@game.attempt, @drum)
+  expect reply == if @last_hint == found { move } else { clue }
+  @last_hint = found
+}
+
+fn holes_at(drum: Drum, wheel: Small, notches: Notches) -> List<Hole> {
+  notches.map(notch => Hole { drum, size: 3 + wheel, notch })
+}
+
+fn Model.take_step(edit self, step: Step) {
+  match step {
+    :place(action, drum, wheel, notches) => @place(action, holes_at(drum, wheel, notches))
+    :pull(drum, wheel, notches) => @pull(holes_at(drum, wheel, notches))
+    :place_next_of_solution => if @solution().first_where(pin => not @placed().has(pin))
+        is some(pin) {
+      @place(pin.action, [pin.hole])
+    }
+    :pull_oldest => if @placed().first() is some(pin) { @pull([pin.hole]) }
+    :undo => @undo()
+    :clear => @move("clear", [], @drum)
+    :tune(index) => @turn_to("tune {index + 1}")
+    :random(number) => @turn_to("random easy {number}")
+    :hint(about) => @hint(about)
+    :hint_twice => for _ in 0..2 { @hint(none) }
+    :look(at) => _ = @game.play([["answer", "tunes", "fold snare 5"][at]])
+    :nonsense => expect @game.play(["strike bass 4 1 5"]) == "Wheel 4 has notches 1 to 4."
+  }
+
+  expect Set.of(@game.attempt.wheels.pins) == Set.of(@placed())
+  @expect_board(@game.play(["show"]))
+}
+
+test "a session agrees with a plain model" (steps: List<Step>) {
+  var model = Model {}
+  for step in steps { model.take_step(step) }
+}
+
+test "a long session agrees with a plain model" (steps: [Step; 60]) {
+  var model = Model {}
+  for step in steps { model.take_step(step) }
+}
+
+test "a pin that was swapped in its hole gets a new clue, even in the same words" {
+  expect reply_to(["s c 3 2 1", "s b 4 1", "hint", "m c 3 2 1", "hint"])
+    == "A pin on wheel 3 could be better spent.\nAsk again for the move."
+}
+
+test "fold shows the drum and wheel that were named, and help lists the commands" {
+  expect reply_to(["tune 3", "s s 2 2", "fold snare 5"]) == """
+           snare card       yours
+    notch  1  2  3  4  5    1  2  3  4  5
+        1  .  x  .  x  .    .  x  .  x  .
+        6  .  .  x  .  x    x  .  x  .  x
+    """
+  words = reply_to(["help"]).replace(",", "").words().list()
+  expect "strike muffle pull undo clear show fold hint answer tunes tune next random quit".words()
+    .all(verb => words.has(verb))
 }
