@@ -29,6 +29,16 @@ test "a number always gives the same card, and other numbers give other cards" {
   expect Set.of(rhythms).size >= 15
 }
 
+// Players note these numbers down, so a later version has to give them the same cards.
+test "card number 7 never changes" {
+  rhythms = Level.all.map(level => rhythm(compose(level, 7).known, :snare, 40))
+  expect rhythms == [
+    "..x...x...x.......x...x...x...x.......x.",
+    "x..x.x.x...x...x...xx..x.x.x..xx...x...x",
+    "x.xx..x...x.x.x...x.....x.xx..x...x...xx",
+  ]
+}
+
 test "dull parts are thrown away" {
   expect is_worth_solving(Wheels.of([strike(:bass, 3, 1), muffle(:bass, 5, 1)]), :bass)
 
@@ -37,6 +47,12 @@ test "dull parts are thrown away" {
 
   // It's nearly silent.
   expect not is_worth_solving(Wheels.of([strike(:bass, 7, 1), muffle(:bass, 2, 1)]), :bass)
+
+  // It hardly ever rests.
+  expect not is_worth_solving(
+    Wheels.of([strike(:bass, 2, 1), strike(:bass, 3, 1), strike(:bass, 5, 1)]),
+    :bass,
+  )
 
   // The muffle never meets the strike.
   expect not is_worth_solving(

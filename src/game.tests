@@ -40,6 +40,18 @@ test "a win with fewer pins than the known solution is praised" {
   expect victory(attempt).has("The organ's builder needed 2 pins. You've done better!")
 }
 
+test "a win counts the beats until the player's own wheels are back in step too" {
+  expect reply_to(["s b 4 1", "s s 6 3", "m c 7 1"]).contains("{won} All 84 beats match,")
+}
+
+test "a win with as many pins as the known solution gets no remark" {
+  expect reply_to(["s b 4 1", "s s 6 3"]).ends_with("go again. ***\nType next for another tune.")
+}
+
+test "the list of tunes counts the player's own pins" {
+  expect reply_to(["s b 4 1", "s s 12 3 9", "tunes"]).contains("restored with 3 pins")
+}
+
 test "matching once round doesn't win" {
   expect not reply_to(["tune 4", "s b 2 1", "m b 3 3", "s s 5 3"]).contains(won)
 }
@@ -93,7 +105,9 @@ test "typing what the hints say wins each tune, after a bad start" {
 }
 
 test "a random card says how to find it again" {
-  first = reply_to(["random easy"])
+  level = each(Level.all)
+  first = reply_to(["random {level.name}"])
+  expect first.contains("random {level.name} ")
   again = first.lines()[1].strip_prefix("To find it again: ") else panic("it has no blurb")
   expect reply_to([again]) == first
 }

@@ -67,3 +67,13 @@ test "following the hints wins when every pin is in the right hole but of the wr
 
   follow_hints(tune.puzzle(), mess, :bass)
 }
+
+test "with no pins left, a pin of the wrong kind is swapped and none is given up" {
+  attempt = missing_step([
+    strike(:bass, 10, 1),
+    strike(:bass, 10, 6),
+    strike(:snare, 5, 1),
+    strike(:snare, 2, 2),
+  ])
+  expect for_drum(attempt, :snare) == :unused(muffle(:snare, 5, 1))
+}

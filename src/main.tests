@@ -17,3 +17,12 @@ test "the end of input ends the game, and an unknown option is refused" with sce
     expect run_command("--loud").exit_code == 2
   })
 }
+
+test "every reply is printed whole and in order" with scenarios {
+  scenarios.run(main, autostart: false, () => {
+    lines: List<Text> = ["tune 10", "s b 3 1", "hint", "hint", "dance", "fold bass 7", "help"]
+    var game = Game.new(), expected = game.welcome().join("\n") + "\n\n"
+    for line in lines { expected.add(game.respond(line).join("\n") + "\n\n") }
+    expect run_command("", input: lines.join("\n")).stdout == expected
+  })
+}
