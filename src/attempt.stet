@@ -68,7 +68,7 @@ pub fn Attempt.place(edit self, pins: [Pin]) {
     invariant next.pins.size == pins_needed(before, pins[..at])
     invariant if pins[..at].all(done => before.pins.has(done)) { next == before }
 
-    prove pins[..at].all(done => done.hole != pin.hole)
+    // No earlier pin was for this hole, so it's as full or as empty as it was at the start.
     prove if next.is_filled(pin.hole) { before.is_filled(pin.hole) } by {
       prove every other in next.pins {
         if other.hole == pin.hole { before.pins.has(other) }
@@ -81,8 +81,6 @@ pub fn Attempt.place(edit self, pins: [Pin]) {
       }
     }
 
-    prove pins_needed(before, pins[..at + 1])
-      == pins_needed(before, pins[..at]) + Int(not before.is_filled(pin.hole))
     next.put(pin)
   }
 

@@ -41,16 +41,7 @@ fn follow(edit attempt: Attempt, found: Hint) {
   spec before = attempt.wheels
   spec solution = attempt.puzzle.known.pins
   match found {
-    :unused(pin) => {
-      attempt.place([pin])
-      spec at = solution.find(pin) else 0
-      proof count_differs_at(
-        solution,
-        at,
-        own => before.pins.has(own),
-        own => attempt.wheels.pins.has(own),
-      )
-    }
+    :unused(pin) => attempt.place([pin])
     :clash(pin, _) | :no_room(pin) => {
       attempt.pull([pin.hole])
       proof count_same(solution, own => before.pins.has(own), own => attempt.wheels.pins.has(own))

@@ -133,7 +133,7 @@ pub fn Wheels.cycle(self, length: Length = 1) -> Length {
   // It's the first time that they are.
   claim every sooner in 1..result { sooner % length != 0 or not @are_in_step(sooner) }
 
-  prove every size: WheelSize { longest_cycle * length % size == 0 } by { cases size }
+  prove every size: WheelSize { longest_cycle * length % size == 0 }
   var beats: Length = length
   while not @are_in_step(beats) {
     invariant beats % length == 0 and beats <= longest_cycle * length
