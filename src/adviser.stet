@@ -47,6 +47,8 @@ pub fn Adviser.ask(edit self, attempt: Attempt) -> List<Text> {
 }
 
 pub fn Adviser.ask_about(edit self, attempt: Attempt, drum: Drum) -> List<Text> {
+  claim before spell_out(_, given) { (old @last_asked) == given }
+
   if hint.for_drum(attempt, drum) is none { return ["The {drum.name} already matches the card."] }
   @listen_to(drum)
   @ask(attempt)
