@@ -16,6 +16,8 @@
 5. A hint never lies about the card, and never offers me a pin that I've already placed.
 6. If I keep following the hints, I win, whatever mess I start from.
 7. A command that's refused changes nothing.
+8. A move within the budget is accepted if it changes something, and changes only what I named.
+9. The board never lies, and if my wheels are wrong it shows the round where they first are.
 
 ## Other rules that a player would notice
 - A notch has one hole for each drum. A pin put in a full hole replaces the one that's there, even
@@ -31,6 +33,8 @@
 - Wrong beats are marked only on drums that have a pin.
 - Hints are about the drum last pinned, pulled or asked about, until it's right. They lead to the
   known solution, so they may ask for a pin to be pulled that another solution could have kept.
+- A hint gives its move only if the last hint on this card was the same one. Turning to a card
+  starts its hints afresh, from the bass.
 - Hints and `answer` cost nothing, and every tune is open from the start.
 - Work on each card is kept until the program ends. Nothing is saved between runs.
 - `next` after the last tune gives a hard random card, and after a random card another of its level.

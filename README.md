@@ -42,19 +42,54 @@ Now `muffle snare 5 1` wins.
 | `show`, `help`, `quit` | draw the board, list the commands, or leave |
 
 ## What's proved
-These hold for every call that returns. The program isn't proved free of panics.
-- A drum sounds just when a pin strikes it and none muffles it.
+Unless a line says otherwise, these hold for every call that returns. The proofs stop at the printed
+text: they're about the pins, beats and hints that it's made from.
+
+**The organ and the judge**
+- A drum sounds just when a pin strikes it and none muffles it. A pin acts on the beat of its notch,
+  and then once in every turn of its wheel.
 - A puzzle counts as won just when the wheels play the card on every beat, however long they run.
+  The news of a win is never given otherwise.
+- The number of beats until all are back in step is the first time that they are.
 - Every puzzle, random ones included, has a solution that fits its budget.
+
+**Moves**, once the line has been read
 - The pins on the wheels never exceed the budget, even after an undo.
-- A refused command changes nothing.
-- A hint is found just when the puzzle isn't won. A pin that it offers is part of a solution, and
-  isn't on the wheels yet. A silence that it offers is never broken by the card. A pin that it says
-  fights the card really does strike a rest, or muffle a beat that the card plays.
+- Placing pins is accepted just when the result fits the budget and one of them is new. Pulling is
+  accepted just when every hole has a pin. Either changes the holes that it names, and no others.
+- `clear` empties the wheels, and `undo` takes back exactly one move. They're refused only when
+  there's nothing to clear or undo.
+- A line that's refused or isn't understood changes nothing.
+- No other command changes the pins or the undo history of a card, and work is kept with the card
+  that it was done on.
+
+**The board**
+- The round that's chosen for drawing holds the first wrong beat, if there is one. Every beat before
+  that round matches, on every drum.
+- A drum that's chosen to be left out has no pins and no wrong beat.
+
+**Hints**
+- A hint is found just when the puzzle isn't won. The search always ends, and never panics.
+- A pin that it offers is part of a solution, isn't on the wheels yet, and fits the budget. A
+  silence that it offers is never broken by the card. A pulse is heard on the card, which rests on
+  just the listed beats of it, each time round.
+- A pin that it says to pull is on the wheels, and isn't in the known solution. Either it strikes a
+  rest or muffles a note on the beat that's named, or the budget really is spent.
+- Following the hints wins, from any position on any puzzle, even if you skip from drum to drum. No
+  move is refused, and it takes at most one hint for each pin on the wheels and each pin of the
+  solution. src/hints_win.stet plays that player.
+- The move is spelled out only for a hint that's remembered as the last one asked for, and turning
+  to a card forgets it.
 
 ## What's only tested
-- Reading commands, and all that's printed: the board, the folds, the news of a win and the words of
-  a hint, including its list of a pulse's muffled beats.
-- That following the hints wins from any position. That there's always a pin to offer or to blame is
-  checked at run time.
-- That composing a random card comes to an end, and gives a card that suits its level.
+- Reading commands, including that a hint's `Try:` line reads back as the move that the hint means.
+- All that's printed. Tests read the board, the folds and the words of each hint back against a
+  plain model, on generated positions of the ten tunes. The news of a win, `answer` and the list of
+  tunes are tried on examples.
+- Which card a command turns to, which drum the hints follow, which hint is remembered, and that
+  every win is announced. Generated sessions compare these with a plain model, except for `next` and
+  an unnumbered `random`, which have examples.
+- Which pin to give up when the budget is spent, among those that the known solution does without.
+- That composing a random card comes to an end, gives a card that suits its level, and gives the
+  same card for a number as earlier versions did. The proofs about commands assume that it ends.
+- That the rest of the program doesn't panic. Its indexes and arithmetic are checked at run time.
