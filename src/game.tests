@@ -87,6 +87,10 @@ test "hints follow the drum that the player is working on, or asks about" {
   expect reply_to(["s b 4 1", "hint bass"]) == "The bass already matches the card."
 }
 
+test "a hint pulls a misplaced pin, and doesn't take a finished drum apart" {
+  expect reply_to(["s s 12 3 9", "s b 4 2", "hint bass", "hint"]).ends_with("Try: pull bass 4 2")
+}
+
 // Asks for hints and types what they say, until none is needed.
 fn Game.obey_hints(edit self) {
   for _ in 0..100 {

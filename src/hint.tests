@@ -33,6 +33,17 @@ test "with no pins left, the drum that took too many gives one up" {
   expect for_drum(attempt, :snare) == :no_room(strike(:bass, 10, 1))
 }
 
+test "with no pins left, a drum that's right keeps the pins that it needs" {
+  // The bass is right, at the cost of the spare pin.
+  bass = [strike(:bass, 10, 1), strike(:bass, 10, 6)]
+  misplaced = strike(:snare, 2, 1)
+  expect for_drum(missing_step(bass + [misplaced, muffle(:snare, 5, 1)]), :snare)
+    == :no_room(misplaced)
+
+  idle = muffle(:bass, 5, 2)
+  expect for_drum(missing_step(bass + [idle, strike(:snare, 2, 2)]), :snare) == :no_room(idle)
+}
+
 // Each hint adds a pin of the solution or removes some other pin, which bounds how many it takes.
 fn follow_hints(take puzzle: Puzzle, mess: [Pin], preferred: Drum) {
   var attempt = Attempt.new(puzzle)
