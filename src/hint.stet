@@ -43,12 +43,30 @@ pub spec fn fights(pin: Pin, card: Card, beat: Size) -> Bool {
   pin.meets(pin.hole.drum, beat) and card.plays(pin.hole.drum, beat) == (pin.action == :muffle)
 }
 
+// The pin's drum is right, and would go wrong without it.
+spec fn is_needed(pin: Pin, attempt: Attempt) -> Bool {
+  agree_forever(attempt.puzzle.card, attempt.wheels, pin.hole.drum)
+    and not agree_forever(attempt.puzzle.card, attempt.wheels.without(pin.hole), pin.hole.drum)
+}
+
+// A hint doesn't spoil a drum that's right, unless there's no other pin to give up.
+spec fn spares_finished_drums(hint: Hint, attempt: Attempt) -> Bool {
+  match hint {
+    :unused(pin) | :clash(pin, _) =>
+      not agree_forever(attempt.puzzle.card, attempt.wheels, pin.hole.drum)
+    :no_room(pin) => not is_needed(pin, attempt) or every other in attempt.wheels.pins {
+      attempt.puzzle.known.pins.has(other) or is_needed(other, attempt)
+    }
+  }
+}
+
 // Returns none if the drum is already right.
 pub fn for_drum(attempt: Attempt, drum: Drum) -> Hint? {
   claim never panics
   claim terminates
   claim (result is none) == agree_forever(attempt.puzzle.card, attempt.wheels, drum)
   claim if result is some(hint) { is_true(hint, attempt) }
+  claim if result is some(hint) { spares_finished_drums(hint, attempt) }
   claim if result is some(:unused(pin) | :clash(pin, _)) { pin.hole.drum == drum }
 
   hint = try explain_first_slip(attempt, drum)
@@ -107,6 +125,7 @@ pub fn starting_with(attempt: Attempt, preferred: Drum) -> Hint? {
   claim (result is none)
     == every drum: Drum { agree_forever(attempt.puzzle.card, attempt.wheels, drum) }
   claim if result is some(hint) { is_true(hint, attempt) }
+  claim if result is some(hint) { spares_finished_drums(hint, attempt) }
   claim if not agree_forever(attempt.puzzle.card, attempt.wheels, preferred) {
     result == for_drum(attempt, preferred)
   }

@@ -90,6 +90,17 @@ pub fn Wheels.pull(edit self, hole: Hole) -> Bool {
   true
 }
 
+// These wheels as they would be with this hole empty.
+pub fn Wheels.without(self, hole: Hole) -> Wheels {
+  claim every pin: Pin {
+    result.pins.has(pin) == (@pins.has(pin) and pin.hole != hole)
+  }
+
+  var rest = self
+  _ = rest.pull(hole)
+  rest
+}
+
 // Returns a pin that does this to the drum on this beat.
 pub fn Wheels.acting(self, action: Action, drum: Drum, beat: Size) -> Pin? {
   @pins.first_where(pin => pin.action == action and pin.meets(drum, beat))
