@@ -18,6 +18,8 @@
 7. A command that's refused changes nothing.
 8. A move within the budget is accepted if it changes something, and changes only what I named.
 9. The board never lies, and if my wheels are wrong it shows the round where they first are.
+10. A hint never spoils a drum that I've got right, unless I'm out of pins and all the others that it
+    could give up are needed in the same way.
 
 ## Other rules that a player would notice
 - A notch has one hole for each drum. A pin put in a full hole replaces the one that's there, even
@@ -33,6 +35,8 @@
 - Wrong beats are marked only on drums that have a pin.
 - Hints are about the drum last pinned, pulled or asked about, until it's right. They lead to the
   known solution, so they may ask for a pin to be pulled that another solution could have kept.
+- When the budget is spent, the pin that a hint gives up may be another drum's. Within rule 10, it
+  comes from a drum that has more pins than the known solution gives it, if there is one.
 - A hint gives its move only if the last hint on this card was the same one. Turning to a card
   starts its hints afresh, from the bass.
 - Hints and `answer` cost nothing, and every tune is open from the start.

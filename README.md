@@ -75,6 +75,8 @@ text: they're about the pins, beats and hints that it's made from.
   just the listed beats of it, each time round.
 - A pin that it says to pull is on the wheels, and isn't in the known solution. Either it strikes a
   rest or muffles a note on the beat that's named, or the budget really is spent.
+- A hint touches a drum that's right only when the budget is spent. Even then it keeps
+  that drum right, unless every pin outside the known solution is needed by a drum that's right.
 - Following the hints wins, from any position on any puzzle, even if you skip from drum to drum. No
   move is refused, and it takes at most one hint for each pin on the wheels and each pin of the
   solution. src/hints_win.stet plays that player.
@@ -89,7 +91,7 @@ text: they're about the pins, beats and hints that it's made from.
 - Which card a command turns to, which drum the hints follow, which hint is remembered, and that
   every win is announced. Generated sessions compare these with a plain model, except for `next` and
   an unnumbered `random`, which have examples.
-- Which pin to give up when the budget is spent, among those that the known solution does without.
+- Which pin to give up when the budget is spent, among those that the rules above allow.
 - That composing a random card comes to an end, gives a card that suits its level, and gives the
   same card for a number as earlier versions did. The proofs about commands assume that it ends.
 - That the rest of the program doesn't panic. Its indexes and arithmetic are checked at run time.

@@ -107,15 +107,26 @@ proof fn one_is_a_stray(wheels: Wheels, known: Wheels, missing: Pin) {
 
 fn pins_on(wheels: Wheels, drum: Drum) -> Int { wheels.pins.count(pin => pin.hole.drum == drum) }
 
-// Prefers a drum that has more than its share of pins, and then the drum that's being mended. That
-// leaves alone a drum which the player has solved in their own way at no extra cost.
+// Takes a finished drum apart only as a last resort. Otherwise it prefers a drum that has more than
+// its share of pins, and then the drum that's being mended. That leaves alone a drum which the
+// player has solved in their own way at no extra cost.
 fn pin_to_give_up(attempt: Attempt, mending: Drum) -> Pin {
   known = attempt.puzzle.known
   strays = attempt.wheels.pins.filter(pin => not known.pins.has(pin))
-  strays.min_by(pin => {
+  spare = strays.filter(pin => can_spare(pin, attempt))
+  choices = if spare.is_empty() { strays } else { spare }
+  choices.min_by(pin => {
     drum = pin.hole.drum
     (pins_on(attempt.wheels, drum) <= pins_on(known, drum), drum != mending)
   }) else panic("a spent budget that lacks a pin of the solution has some other pin")
+}
+
+fn can_spare(pin: Pin, attempt: Attempt) -> Bool {
+  claim result == not is_needed(pin, attempt)
+
+  card = attempt.puzzle.card
+  card.first_slip(attempt.wheels, pin.hole.drum) is not none
+    or card.first_slip(attempt.wheels.without(pin.hole), pin.hole.drum) is none
 }
 
 // A hint for this drum if it needs one, or else for another. Returns none once the puzzle is won.

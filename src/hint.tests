@@ -44,6 +44,15 @@ test "with no pins left, a drum that's right keeps the pins that it needs" {
   expect for_drum(missing_step(bass + [idle, strike(:snare, 2, 2)]), :snare) == :no_room(idle)
 }
 
+test "if a finished drum has to come apart, it's the one that took too many pins" {
+  // In "The Dappled Gray", this snare costs no more than the known one, and this bass one pin more.
+  snare = [strike(:snare, 2, 2), muffle(:snare, 10, 6)]
+  bass = [strike(:bass, 4, 1), strike(:bass, 10, 1), strike(:bass, 10, 6), muffle(:bass, 10, 9)]
+  var attempt = Attempt.new(Puzzle.new(Wheels.of(tunes.book[5].pins), 0))
+  attempt.place(snare[..] + bass)
+  expect for_drum(attempt, :cymbal) == :no_room(strike(:bass, 10, 1))
+}
+
 // Each hint adds a pin of the solution or removes some other pin, which bounds how many it takes.
 fn follow_hints(take puzzle: Puzzle, mess: [Pin], preferred: Drum) {
   var attempt = Attempt.new(puzzle)
