@@ -1,6 +1,7 @@
 // The proof that following the hints wins. The game never calls this code: it plays the part of an
 // obedient player, with the game's own hints and moves.
 import ./attempt { Attempt }
+import ./card { agree_forever }
 import ./hint { Hint, is_true }
 import ./wheels { Drum, Pin, Wheels }
 
@@ -12,6 +13,13 @@ pub fn by_following_hints(edit attempt: Attempt, drums: [Drum]) -> Bool {
 
   // No move that a hint suggests is refused.
   claim succeeds
+
+  // A win means that the wheels now play the card that the player started with.
+  claim if succeeds {
+    result == every drum: Drum {
+      agree_forever((old attempt).puzzle.card, attempt.wheels, drum)
+    }
+  }
 
   // It takes at most one hint for each pin of the mess, and one for each pin of the solution.
   claim if drums.size >= (old attempt).wheels.pins.size + (old attempt).puzzle.known.pins.size {
