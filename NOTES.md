@@ -6,6 +6,10 @@
   over 60 beats, and a lone 3-wheel over all 12.
 - **Is it a wheel or a pin that strikes or muffles?** The spec says both. Here it's the pin, so one
   wheel can carry both kinds, for any of the drums.
+- **Should the board show the beat that a hint names?** Here it shows only the first round in which
+  any drum is wrong, and `fold` only the first round of all. So on tune 4, `strike snare 5 3` looks
+  right, and the hint names beat 13, which can't be seen until the bass is mended too. The board
+  could follow the drum that's being worked on instead.
 
 ## Rules that must always hold
 1. A muffled drum is silent on that beat, however many pins strike it. Otherwise it sounds just

@@ -49,7 +49,7 @@ text: they're about the pins, beats and hints that it's made from.
 - A drum sounds just when a pin strikes it and none muffles it. A pin acts on the beat of its notch,
   and then once in every turn of its wheel.
 - A puzzle counts as won just when the wheels play the card on every beat, however long they run.
-  The news of a win is never given otherwise.
+  "The carousel turns!" is never announced otherwise.
 - The number of beats until all are back in step is the first time that they are.
 - Every puzzle, random ones included, has a solution that fits its budget.
 
@@ -91,6 +91,8 @@ text: they're about the pins, beats and hints that it's made from.
 - Which card a command turns to, which drum the hints follow, which hint is remembered, and that
   every win is announced. Generated sessions compare these with a plain model, except for `next` and
   an unnumbered `random`, which have examples.
+- That a hint says "You need no hint" or "already matches", and `tunes` says "restored", only when
+  it's so.
 - Which pin to give up when the budget is spent, among those that the rules above allow.
 - That composing a random card comes to an end, gives a card that suits its level, and gives the
   same card for a number as earlier versions did. The proofs about commands assume that it ends.
