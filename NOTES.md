@@ -22,8 +22,8 @@
 7. A command that's refused changes nothing.
 8. A move within the budget is accepted if it changes something, and changes only what I named.
 9. The board never lies, and if my wheels are wrong it shows the round where they first are.
-10. A hint never spoils a drum that I've got right, unless I'm out of pins and all the others that it
-    could give up are needed in the same way.
+10. A hint spoils a drum that I've got right only as a last resort: I'm out of pins, and every pin
+    that it could give up would spoil one.
 
 ## Other rules that a player would notice
 - A notch has one hole for each drum. A pin put in a full hole replaces the one that's there, even

@@ -75,8 +75,8 @@ text: they're about the pins, beats and hints that it's made from.
   just the listed beats of it, each time round.
 - A pin that it says to pull is on the wheels, and isn't in the known solution. Either it strikes a
   rest or muffles a note on the beat that's named, or the budget really is spent.
-- A hint touches a drum that's right only when the budget is spent. Even then it keeps
-  that drum right, unless every pin outside the known solution is needed by a drum that's right.
+- A hint touches a drum that's right only when the budget is spent. Even then it keeps that drum
+  right, unless every pin outside the known solution is needed by a drum that's right.
 - Following the hints wins, from any position on any puzzle, even if you skip from drum to drum. No
   move is refused, and it takes at most one hint for each pin on the wheels and each pin of the
   solution. src/hints_win.stet plays that player.
