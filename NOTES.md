@@ -1,11 +1,6 @@
 # Notes
 
 ## Open questions about the spec
-- **What does the card play after its last beat?** The spec doesn't say. Here it's a loop, so it
-  counts as one more wheel that has to come back into step. A 5-wheel on a 12-beat card is judged
-  over 60 beats, and a lone 3-wheel over all 12.
-- **Is it a wheel or a pin that strikes or muffles?** The spec says both. Here it's the pin, so one
-  wheel can carry both kinds, for any of the drums.
 - **Should the board show the beat that a hint names?** Here it shows only the first round in which
   any drum is wrong, and `fold` only the first round of all. So on tune 4, `strike snare 5 3` looks
   right, and the hint names beat 13, which can't be seen until the bass is mended too. The board
@@ -24,6 +19,9 @@
 9. The board never lies, and if my wheels are wrong it shows the round where they first are.
 10. A hint spoils a drum that I've got right only as a last resort: I'm out of pins, and every pin
     that it could give up would spoil one.
+11. The card is a loop, and has to come back into step too. A 5-wheel on a 12-beat card is judged
+    over 60 beats, and a lone 3-wheel over all 12.
+12. It's the pin that strikes or muffles, so one wheel can carry both kinds, for any of the drums.
 
 ## Other rules that a player would notice
 - A notch has one hole for each drum. A pin put in a full hole replaces the one that's there, even
