@@ -87,6 +87,65 @@ test "hints follow the drum that the player is working on, or asks about" {
   expect reply_to(["s b 4 1", "hint bass"]) == "The bass already matches the card."
 }
 
+test "the board shows the snare's drift, though the bass goes wrong sooner" {
+  var game = Game.new()
+  expect game.play(["tune 4", "strike snare 5 3"]) == """
+    The snare matches for 12 beats, but then the wheels drift against the card.
+    They must agree for 60 beats, until all are back in step.
+
+    beat             13 14 15 16 17 18 19 20 21 22 23 24
+    bass   card      x  .  .  .  x  .  x  .  .  .  x  .
+           yours     .  .  .  .  .  .  .  .  .  .  .  .
+
+    snare  card      .  .  x  .  .  .  .  x  .  .  .  .
+           yours     x  .  .  .  .  x  .  .  .  .  x  .
+                     ^     ^        ^     ^        ^
+           wheel 5   s  -  -  -  -  s  -  -  -  -  s  -
+
+    Pins: 1 of 4.
+    One of your snare pins is fighting the card. Type hint for more.
+    """
+  expect game.play(["hint"]) == "Listen to the snare on beat 13.\nAsk again for the move."
+  expect game.play(["hint"])
+    == "Wheel 5 strikes the snare on beat 13, where the card rests.\nTry: pull snare 5 3"
+  expect game.play(["fold snare 5"]) == """
+           snare card       yours
+    notch  1  2  3  4  5    1  2  3  4  5
+        1  .  .  x  .  .    .  .  x  .  .
+        6  .  .  x  .  .    .  .  x  .  .
+       11  .  .             .  .
+    5 doesn't divide 12, so these columns shift each time the card goes round.
+    """
+}
+
+const snare_drifts = "The snare matches for 12 beats, but then the wheels drift against the card."
+const first_round = "beat             1  2  3"
+
+test "the board follows the drum last pinned, pulled or asked about" {
+  var game = Game.new()
+  expect game.play(["tune 4", "strike snare 5 3", "strike bass 2 1"]).starts_with(first_round)
+  expect game.play(["hint snare", "show"]).contains(snare_drifts)
+  expect game.play(["hint"]).ends_with("Try: pull snare 5 3")
+  expect game.play(["pull bass 2 1"]).starts_with(first_round)
+}
+
+test "once that drum is right, the board follows the first wrong one" {
+  var game = Game.new()
+  expect game.play(["tune 4", "strike bass 2 1", "strike snare 5 3"]).starts_with(snare_drifts)
+  expect game.play(["muffle bass 3 3"]).starts_with("The first 12 beats match, but then")
+
+  // The cymbal goes wrong sooner, but the snare comes before it.
+  expect game.play(["undo", "strike cymbal 2 1", "muffle bass 3 3"]).starts_with(snare_drifts)
+}
+
+test "asking about a drum that's right doesn't move the board, but turning to a card does" {
+  var game = Game.new()
+  expect game.play(["tune 4", "strike snare 5 3", "hint cymbal"])
+    == "The cymbal already matches the card."
+  expect game.play(["show"]).contains(snare_drifts)
+  expect game.play(["tune 1", "tune 4"]).contains(first_round)
+}
+
 test "a hint pulls a misplaced pin, and doesn't take a finished drum apart" {
   expect reply_to(["s s 12 3 9", "s b 4 2", "hint bass", "hint"]).ends_with("Try: pull bass 4 2")
 }
