@@ -1,6 +1,7 @@
 // Draws the card, with what the wheels play under it.
 import ./attempt { Attempt }
 import ./card { Card, agree_forever }
+import ./hint
 import ./wheels { Action, Drum, Pin, WheelSize, Wheels, largest_wheel, smallest_wheel }
 
 // With these two, a line fits in 80 columns.
@@ -121,6 +122,18 @@ fn drums_to_draw(card: Card, wheels: Wheels) -> List<Drum> {
   }
 
   Drum.all.filter(drum => card.drums().has(drum) or wheels.pins.any(pin => pin.hole.drum == drum))
+}
+
+// A beat that a hint says to listen to is on the board, and is marked wrong on that drum.
+pub proof fn shows_what_a_hint_names(attempt: Attempt, working_on: Drum) {
+  spec card = attempt.puzzle.card
+  spec wheels = attempt.wheels
+  claim if hint.starting_with(attempt, working_on) is some(:clash(pin, beat)) {
+    start = round_to_draw(card, wheels)
+    start <= beat < start + card.length()
+      and drums_to_draw(card, wheels).has(pin.hole.drum)
+      and slip_mark(card, wheels, pin.hole.drum, beat) == "^"
+  }
 }
 
 // Draws the card once round. If the wheels only go wrong later, it draws the round where they do.

@@ -1,4 +1,4 @@
-import ./helpers { model_cycle, model_slip, model_sounds }
+import ./helpers { Position, model_cycle, model_slip, model_sounds }
 import ./hint { Hint }
 import ./wheels { Action, Hole, Pin, Wheels, strike }
 
@@ -150,11 +150,35 @@ test "a hint pulls a misplaced pin, and doesn't take a finished drum apart" {
   expect reply_to(["s s 12 3 9", "s b 4 2", "hint bass", "hint"]).ends_with("Try: pull bass 4 2")
 }
 
-// Asks for hints and types what they say, until none is needed.
+// Reads a board as a player would: finds the beat by the rulers, and looks under the drum's rows.
+fn is_marked_wrong(shown: Str, drum: Str, beat: Int) -> Bool {
+  lines = shown.lines()
+  var first_beat = 0
+  for at, line in lines {
+    words = line.words().list()
+    if words is ["beat", number, ..] { first_beat = number.to_int() else panic("no number") }
+    if words is [name, "card", ..] and name == drum {
+      columns = List
+        .filled_by(line.size, column => column)
+        .filter(column => column >= 17 and line[column] != ' ')
+      if columns.get(beat - first_beat) is some(column) { return lines[at + 2].get(column) == '^' }
+    }
+  }
+
+  false
+}
+
+// Asks for hints and types what they say, until none is needed. It looks for each beat that's
+// named.
 fn Game.obey_hints(edit self) {
   for _ in 0..100 {
     reply = @play(["hint"])
     expect reply.lines().all(line => line.size <= 80)
+    if reply.words().list() is ["Listen", "to", "the", drum, "on", "beat", number, ..] {
+      beat = number.trim_suffix(".").to_int() else panic("no beat is named")
+      expect is_marked_wrong(@play(["show"]), drum, beat)
+    }
+
     if reply.cut_text("Try: ").1 is some(move) { _ = @respond(move) }
     if reply.starts_with("You need no hint") { return }
   }
@@ -165,6 +189,24 @@ test "typing what the hints say wins each tune, after a bad start" {
   _ = game.play(["tune {each(1..11)}", "s c 11 4", "m b 2 1", "s s 7 7"])
   game.obey_hints()
   expect game.play(["show"]).contains(won)
+}
+
+test "every beat that a hint names is marked, from a mess to a win" (position: Position) {
+  var game = Game.new()
+  _ = game.play(["tune {position.tune + 1}"])
+  for pin in position.attempt(spare_pins: 4).wheels.pins { _ = game.respond(line_to_place(pin)) }
+  game.obey_hints()
+}
+
+// The other drums are wrong from the start, and this one may only drift in a later round.
+test "every beat that a hint names is marked, with one drum begun" (index: TuneIndex, stray: Pin) {
+  var game = Game.new()
+  _ = game.play(["tune {index + 1}"])
+  for pin in tunes.book[index].pins.filter(pin => pin.hole.drum == stray.hole.drum) + [stray] {
+    _ = game.respond(line_to_place(pin))
+  }
+
+  game.obey_hints()
 }
 
 test "a random card says how to find it again" {
