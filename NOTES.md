@@ -1,10 +1,7 @@
 # Notes
 
 ## Open questions about the spec
-- **Should the board show the beat that a hint names?** Here it shows only the first round in which
-  any drum is wrong, and `fold` only the first round of all. So on tune 4, `strike snare 5 3` looks
-  right, and the hint names beat 13, which can't be seen until the bass is mended too. The board
-  could follow the drum that's being worked on instead.
+None.
 
 ## Rules that must always hold
 1. A muffled drum is silent on that beat, however many pins strike it. Otherwise it sounds just
@@ -16,12 +13,15 @@
 6. If I keep following the hints, I win, whatever mess I start from.
 7. A command that's refused changes nothing.
 8. A move within the budget is accepted if it changes something, and changes only what I named.
-9. The board never lies, and if my wheels are wrong it shows the round where they first are.
+9. The board never lies: it never says that beats match when they don't. If my wheels are wrong, it
+   shows a wrong beat.
 10. A hint spoils a drum that I've got right only as a last resort: I'm out of pins, and every pin
     that it could give up would spoil one.
 11. The card is a loop, and has to come back into step too. A 5-wheel on a 12-beat card is judged
     over 60 beats, and a lone 3-wheel over all 12.
 12. It's the pin that strikes or muffles, so one wheel can carry both kinds, for any of the drums.
+13. When a hint tells me to listen to a beat, `show` straight after it draws that beat, marked wrong
+    on that drum.
 
 ## Other rules that a player would notice
 - A notch has one hole for each drum. A pin put in a full hole replaces the one that's there, even
@@ -32,11 +32,17 @@
 - The budget is the known solution's pins, plus up to two spare ones on easier cards.
 - A command with several notches is one move: it happens whole or not at all, and one undo takes it
   back. A move that would change nothing is refused.
-- If the wheels match the first time round and drift later, the board shows the round where they
-  first go wrong.
+- The hints and the board follow one drum: the one last pinned, pulled or asked about, or the bass
+  after turning to a card. While that's right, they follow the first wrong one of bass, snare and
+  cymbal. A refused move, `undo`, `clear`, `fold` and asking about a drum that's right don't count
+  as working on a drum.
+- The board draws all its drums for the round that holds the followed drum's first wrong beat. A won
+  card shows its first round, as `fold` always does. `hint` draws no board.
+- Above a later round, the board says that the earlier beats match if they do on every drum.
+  Otherwise it says so of the followed drum alone.
 - Wrong beats are marked only on drums that have a pin.
-- Hints are about the drum last pinned, pulled or asked about, until it's right. They lead to the
-  known solution, so they may ask for a pin to be pulled that another solution could have kept.
+- Hints lead to the known solution, so they may ask for a pin to be pulled that another solution
+  could have kept.
 - When the budget is spent, the pin that a hint gives up may be another drum's. Within rule 10, it
   comes from a drum that has more pins than the known solution gives it, if there is one.
 - A hint gives its move only if the last hint on this card was the same one. Turning to a card

@@ -30,6 +30,9 @@ Type `tune 3`, `strike bass 5 1` and `strike snare 2 2`, and you'll see:
 
 Now `muffle snare 5 1` wins.
 
+The board and the hints follow the drum that you're working on, or the first wrong one once that's
+right. If that drum only drifts against the card in a later round, the board draws that round.
+
 | Type | To |
 |-|-|
 | `strike bass 4 1`, `muffle snare 5 2 3` | put in pins: a drum, a wheel, and one or more notches |
@@ -64,8 +67,12 @@ text: they're about the pins, beats and hints that it's made from.
   that it was done on.
 
 **The board**
-- The round that's chosen for drawing holds the first wrong beat, if there is one. Every beat before
-  that round matches, on every drum.
+- The round that's chosen for drawing holds the followed drum's first wrong beat, so there's a wrong
+  beat in it unless the card is won. A won card gets its first round.
+- The beats before that round are said to match on every drum just when they do. Otherwise they're
+  said to match on the followed drum, and they do.
+- A beat that a hint says to listen to is in that round and is wrong, on a drum that's drawn. That
+  the game gives the board and the hints the same drum to start from is only tested.
 - A drum that's chosen to be left out has no pins and no wrong beat.
 
 **Hints**
@@ -86,9 +93,10 @@ text: they're about the pins, beats and hints that it's made from.
 ## What's only tested
 - Reading commands, including that a hint's `Try:` line reads back as the move that the hint means.
 - All that's printed. Tests read the board, the folds and the words of each hint back against a
-  plain model, on generated positions of the ten tunes. The news of a win, `answer` and the list of
-  tunes are tried on examples.
-- Which card a command turns to, which drum the hints follow, which hint is remembered, and that
+  plain model, on generated positions of the ten tunes. They type `show` after a hint that names a
+  beat, and look for its mark. The news of a win, `answer` and the list of tunes are tried on
+  examples.
+- Which card a command turns to, which drum you're working on, which hint is remembered, and that
   every win is announced. Generated sessions compare these with a plain model, except for `next` and
   an unnumbered `random`, which have examples.
 - That a hint says "You need no hint" or "already matches", and `tunes` says "restored", only when

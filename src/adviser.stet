@@ -7,7 +7,7 @@ import ./hint { Hint, fights, is_regularity }
 import ./wheels { Drum, Pin }
 
 pub type Adviser {
-  drum: Drum = :bass,  // the one that the player is working on
+  pub readonly drum: Drum = :bass,  // the one that the player is working on
   last_asked: Hint? = none,
 }
 

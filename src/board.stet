@@ -1,6 +1,6 @@
 // Draws the card, with what the wheels play under it.
 import ./attempt { Attempt }
-import ./card { Card, agree_forever }
+import ./card { Card, agree_forever, is_followed }
 import ./hint
 import ./wheels { Action, Drum, Pin, WheelSize, Wheels, largest_wheel, smallest_wheel }
 
@@ -79,13 +79,15 @@ fn Strip.drum_rows(self, card: Card, wheels: Wheels, drum: Drum) -> List<Text> {
   lines
 }
 
-// Every drum is right on each of the first so many beats.
-spec fn match_for(card: Card, wheels: Wheels, beats: Int) -> Bool {
-  every drum: Drum {
-    every beat: Size {
-      if beat < beats { wheels.sounds(drum, beat) == card.plays(drum, beat) }
-    }
+// This drum is right on each of the first so many beats.
+spec fn drum_matches_for(card: Card, wheels: Wheels, drum: Drum, beats: Int) -> Bool {
+  every beat: Size {
+    if beat < beats { wheels.sounds(drum, beat) == card.plays(drum, beat) }
   }
+}
+
+spec fn match_for(card: Card, wheels: Wheels, beats: Int) -> Bool {
+  every drum: Drum { drum_matches_for(card, wheels, drum, beats) }
 }
 
 // The earliest beat on which any drum is wrong.
@@ -98,19 +100,47 @@ fn earliest_slip(card: Card, wheels: Wheels) -> Size? {
   Drum.all.filter_map(drum => card.first_slip(wheels, drum)).min()
 }
 
-// The first beat of the round to draw. The player is told that the beats before it match.
-fn round_to_draw(card: Card, wheels: Wheels) -> Size {
-  claim result % card.length() == 0 and match_for(card, wheels, result)
+// A round of the card, and the drums that are said to match on the beats before it.
+data Round { start: Size, matching: Matching }
+type Matching = every_drum | drum(Drum)
+
+spec fn first_slips_in(round: Round, card: Card, wheels: Wheels, drum: Drum) -> Bool {
+  drum_matches_for(card, wheels, drum, round.start)
+    and not drum_matches_for(card, wheels, drum, round.start + card.length())
+}
+
+fn round_to_draw(card: Card, wheels: Wheels, working_on: Drum) -> Round {
+  claim result.start % card.length() == 0
+
+  // It holds the followed drum's first wrong beat, and names that drum unless they all match.
+  claim every drum: Drum {
+    if is_followed(drum, card, wheels, working_on) {
+      first_slips_in(result, card, wheels, drum)
+        and (result.matching == :drum(drum)) != match_for(card, wheels, result.start)
+    }
+  }
+
+  // The player is never told that beats match when they don't.
+  claim match result.matching {
+    :every_drum => match_for(card, wheels, result.start)
+    :drum(drum) => drum_matches_for(card, wheels, drum, result.start)
+  }
 
   // If anything is wrong, the player can see a wrong beat.
   claim if every drum: Drum { agree_forever(card, wheels, drum) } {
-    result == 0
+    result.start == 0
   } else {
-    not match_for(card, wheels, result + card.length())
+    any drum: Drum { first_slips_in(result, card, wheels, drum) }
   }
 
-  slip = earliest_slip(card, wheels) else return 0
-  slip - slip % card.length()
+  slip = card.followed_slip(wheels, working_on)
+    else return Round { start: 0, matching: :every_drum }
+  start = slip.beat - slip.beat % card.length()
+  if start > 0 and earliest_slip(card, wheels) is some(earliest) and earliest < start {
+    Round { start, matching: :drum(slip.drum) }
+  } else {
+    Round { start, matching: :every_drum }
+  }
 }
 
 fn drums_to_draw(card: Card, wheels: Wheels) -> List<Drum> {
@@ -129,23 +159,28 @@ pub proof fn shows_what_a_hint_names(attempt: Attempt, working_on: Drum) {
   spec card = attempt.puzzle.card
   spec wheels = attempt.wheels
   claim if hint.starting_with(attempt, working_on) is some(:clash(pin, beat)) {
-    start = round_to_draw(card, wheels)
+    start = round_to_draw(card, wheels, working_on).start
     start <= beat < start + card.length()
       and drums_to_draw(card, wheels).has(pin.hole.drum)
       and slip_mark(card, wheels, pin.hole.drum, beat) == "^"
   }
 }
 
-// Draws the card once round. If the wheels only go wrong later, it draws the round where they do.
-pub fn draw(attempt: Attempt) -> List<Text> {
+// Draws the round that holds the followed drum's first wrong beat, or the first if the card is won.
+pub fn draw(attempt: Attempt, working_on: Drum) -> List<Text> {
   card = attempt.puzzle.card
   wheels = attempt.wheels
   length = card.length()
-  start = round_to_draw(card, wheels)
+  Round { start, matching } = round_to_draw(card, wheels, working_on)
 
   var lines = List<Text>()
   if start > 0 {
-    lines.push("The first {start} beats match, but then the wheels drift against the card.")
+    so_far = match matching {
+      :every_drum => "The first {start} beats match"
+      :drum(drum) => "The {drum.name} matches for {start} beats"
+    }
+
+    lines.push("{so_far}, but then the wheels drift against the card.")
     lines.push("They must agree for {wheels.cycle(length)} beats, until all are back in step.")
     lines.push("")
   }

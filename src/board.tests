@@ -1,4 +1,6 @@
-import ./helpers { Position, model_acts, model_cycle, model_slip, model_sounds }
+import ./helpers {
+  Position, model_acts, model_cycle, model_drum_slip, model_followed, model_slip, model_sounds,
+}
 import ./puzzle { Puzzle }
 import ./tunes
 import ./wheels { muffle, strike }
@@ -6,7 +8,7 @@ import ./wheels { muffle, strike }
 fn board(tune_number: Int, pins: [Pin]) -> Text {
   var attempt = Attempt.new(tunes.book[tune_number - 1].puzzle())
   attempt.place(pins)
-  draw(attempt).join("\n")
+  draw(attempt, :bass).join("\n")
 }
 
 test "the result is under the card, with wrong beats, muffled beats and each wheel" {
@@ -80,11 +82,21 @@ test "a fold fits the screen, and warns if the wheel doesn't divide the card" {
   expect lines.any(line => line.contains("doesn't divide 105")) == (size is not 3 | 5 | 7)
 }
 
-test "drums that drift in different rounds are shown in the earliest" {
+test "drums that drift in different rounds are each shown in their own" {
   // The bass first goes wrong on beat 33, and the snare on beat 21.
   var attempt = Attempt.new(Puzzle.new(Wheels.of(tunes.book[0].pins), 2))
   attempt.place(tunes.book[0].pins + [muffle(:bass, 11, 11), muffle(:snare, 11, 10)])
-  expect draw(attempt)[0] == "The first 12 beats match, but then the wheels drift against the card."
+  drift = "but then the wheels drift against the card."
+  expect draw(attempt, :snare)[0] == "The first 12 beats match, {drift}"
+  expect draw(attempt, :bass)[0] == "The bass matches for 24 beats, {drift}"
+  expect draw(attempt, :cymbal) == draw(attempt, :bass)
+}
+
+test "another drum that slips sooner, but in the same round, leaves the opening lines alone" {
+  // The bass first goes wrong on beat 13, and the snare on beat 21.
+  var attempt = Attempt.new(Puzzle.new(Wheels.of(tunes.book[0].pins), 2))
+  attempt.place(tunes.book[0].pins + [muffle(:bass, 11, 2), muffle(:snare, 11, 10)])
+  expect draw(attempt, :snare)[0].starts_with("The first 12 beats match,")
 }
 
 fn model_mark(pins: [Pin], drum: Drum, beat: Int) -> Str {
@@ -117,15 +129,20 @@ fn model_rows(card: [Pin], placed: [Pin], drum: Drum, beats: [Int]) -> List<(Tex
 }
 
 // Reads the board back as a player would, and compares every mark and number with the model.
-fn expect_true_board(attempt: Attempt) {
+fn expect_true_board(attempt: Attempt, working_on: Drum) {
   (card, placed) = (attempt.puzzle.known.pins, attempt.wheels.pins)
   length = model_cycle(card)
-  start = (model_slip(card, placed) else 0) / length * length
-  lines = draw(attempt)
+  followed = model_followed(card, placed, working_on) else working_on
+  start = (model_drum_slip(card, placed, followed) else 0) / length * length
+  lines = draw(attempt, working_on)
   expect lines.all(line => line.size <= 80)
   if start > 0 {
     expect lines[..2] == [
-      "The first {start} beats match, but then the wheels drift against the card.",
+      if model_slip(card, placed) is some(beat) and beat < start {
+        "The {followed.name} matches for {start} beats, but then the wheels drift against the card."
+      } else {
+        "The first {start} beats match, but then the wheels drift against the card."
+      },
       "They must agree for {model_cycle(card + placed)} beats, until all are back in step.",
     ]
   }
@@ -156,7 +173,7 @@ fn expect_true_board(attempt: Attempt) {
 }
 
 test "every mark and number on the board is true" (position: Position) {
-  expect_true_board(position.attempt(spare_pins: 4))
+  for drum in Drum.all { expect_true_board(position.attempt(spare_pins: 4), drum) }
 }
 
 test "every wheel has its row" {
@@ -166,7 +183,7 @@ test "every wheel has its row" {
     attempt.place([strike(:snare, size, size), muffle(:cymbal, size, 1)])
   }
 
-  expect_true_board(attempt)
+  expect_true_board(attempt, each(Drum.all))
 }
 
 test "a ruler with five digits numbers every tenth beat" {

@@ -87,6 +87,32 @@ pub fn Card.first_slip(self, wheels: Wheels, drum: Drum) -> Size? {
   none
 }
 
+// The hints and the board follow the drum that the player is working on. While that's right, they
+// follow the first that's wrong.
+pub spec fn is_followed(drum: Drum, card: Card, wheels: Wheels, working_on: Drum) -> Bool {
+  if not agree_forever(card, wheels, working_on) { return drum == working_on }
+  not agree_forever(card, wheels, drum) and every earlier: Drum {
+    if Int(earlier) < Int(drum) { agree_forever(card, wheels, earlier) }
+  }
+}
+
+pub data Slip { drum: Drum, beat: Size }
+
+// Returns the followed drum and its first wrong beat, or none if the wheels play the card.
+pub fn Card.followed_slip(self, wheels: Wheels, working_on: Drum) -> Slip? {
+  claim (result is none) == every drum: Drum { agree_forever(self, wheels, drum) }
+  claim if result is some(slip) {
+    is_followed(slip.drum, self, wheels, working_on) and @first_slip(wheels, slip.drum) == slip.beat
+  }
+
+  if @first_slip(wheels, working_on) is some(beat) { return Slip { drum: working_on, beat } }
+  for drum in Drum.all {
+    if drum != working_on and @first_slip(wheels, drum) is some(beat) { return Slip { drum, beat } }
+  }
+
+  none
+}
+
 pub fn Card.is_played_by(self, wheels: Wheels) -> Bool {
   claim result == every drum: Drum { agree_forever(self, wheels, drum) }
 

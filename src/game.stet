@@ -207,7 +207,7 @@ fn Game.opening(self) -> List<Text> {
 }
 
 fn Game.position(self) -> List<Text> {
-  var lines = board.draw(@attempt)
+  var lines = board.draw(@attempt, @adviser.drum)
   if @attempt.is_won() { lines += victory(@attempt) }
   if @adviser.nudge(@attempt) is some(nudge) { lines.push(nudge) }
   lines

@@ -1,4 +1,4 @@
-import ./helpers { Position, model_cycle, model_slip, model_sounds }
+import ./helpers { Position, model_cycle, model_drum_slip, model_followed, model_slip }
 import ./hint { Hint }
 import ./wheels { Action, Hole, Pin, Wheels, strike }
 
@@ -275,21 +275,19 @@ fn Model.placed(self) -> List<Pin> { @positions[@card].last() else panic("there'
 fn Model.solution(self) -> List<Pin> { @game.attempt.puzzle.known.pins }
 
 fn Model.is_wrong(self, drum: Drum) -> Bool {
-  on_drum = (@solution() + @placed()).filter(pin => pin.hole.drum == drum)
-  List
-    .filled_by(model_cycle(on_drum), beat => beat)
-    .any(beat => model_sounds(@solution(), drum, beat) != model_sounds(@placed(), drum, beat))
+  model_drum_slip(@solution(), @placed(), drum) is not none
 }
 
 // The reply ends with the board, and then either a true win or a nudge about the right drum.
 fn Model.expect_board(self, reply: Str) {
-  below = reply.cut_text(board.draw(@game.attempt).join("\n") + "\n").1 else panic("no board")
-  if model_slip(@solution(), @placed()) is none {
+  drawn = board.draw(@game.attempt, @drum).join("\n")
+  below = reply.cut_text(drawn + "\n").1 else panic("no board")
+  if model_followed(@solution(), @placed(), @drum) is some(followed) {
+    expect below.lines().size == 1 and below.ends_with("Type hint for more.")
+    expect below.contains(followed.name) or below.contains("out of pins")
+  } else {
     cycle = model_cycle(@solution() + @placed())
     expect below.starts_with("*** {won} All {cycle} beats match,") and not below.contains("hint")
-  } else {
-    expect below.lines().size == 1 and below.ends_with("Type hint for more.")
-    expect not @is_wrong(@drum) or below.contains(@drum.name) or below.contains("out of pins")
   }
 }
 

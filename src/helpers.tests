@@ -37,6 +37,23 @@ pub fn model_slip(card: [Pin], placed: [Pin]) -> Int? {
   none
 }
 
+pub fn model_drum_slip(card: [Pin], placed: [Pin], drum: Drum) -> Int? {
+  for beat in 0..model_cycle((card + placed).filter(pin => pin.hole.drum == drum)) {
+    if model_sounds(card, drum, beat) != model_sounds(placed, drum, beat) { return beat }
+  }
+
+  none
+}
+
+// Returns none if every drum is right.
+pub fn model_followed(card: [Pin], placed: [Pin], working_on: Drum) -> Drum? {
+  for drum in [working_on, :bass, :snare, :cymbal] {
+    if model_drum_slip(card, placed, drum) is not none { return drum }
+  }
+
+  none
+}
+
 type TuneNumber = Int where 0 <= it < tunes.book.size
 type Few = List<Pin> where it.size <= 4
 

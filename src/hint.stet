@@ -1,7 +1,7 @@
 // Finds something for the player to notice. Each hint explains a drum's first wrong beat, and is a
 // step towards the known solution, so following them always ends in a win.
 import ./attempt { Attempt, pins_needed }
-import ./card { Card, agree_forever }
+import ./card { Card, agree_forever, is_followed }
 import ./wheels { Drum, Pin, Wheels }
 
 pub type Hint =
@@ -137,12 +137,12 @@ pub fn starting_with(attempt: Attempt, preferred: Drum) -> Hint? {
     == every drum: Drum { agree_forever(attempt.puzzle.card, attempt.wheels, drum) }
   claim if result is some(hint) { is_true(hint, attempt) }
   claim if result is some(hint) { spares_finished_drums(hint, attempt) }
-  claim if not agree_forever(attempt.puzzle.card, attempt.wheels, preferred) {
-    result == for_drum(attempt, preferred)
+  claim every drum: Drum {
+    if is_followed(drum, attempt.puzzle.card, attempt.wheels, preferred) {
+      result == for_drum(attempt, drum)
+    }
   }
 
-  for_drum(attempt, preferred)
-    else for_drum(attempt, :bass)
-    else for_drum(attempt, :snare)
-    else for_drum(attempt, :cymbal)
+  slip = try attempt.puzzle.card.followed_slip(attempt.wheels, preferred)
+  for_drum(attempt, slip.drum)
 }
