@@ -67,6 +67,33 @@ test "refusals are explained, and leave the board as it was" {
   expect game.play(["undo", "undo"]) == "There's nothing to undo."
 }
 
+test "a move with more different notches than the budget has to name fewer" {
+  var game = Game.new()
+  expect game.play(["strike bass 12 1 2 3 4 5 6"])
+    == "That makes 6 pins, and you have only 3. Name fewer notches."
+  expect game.play(["strike bass 12 1 2 3 4"])
+    == "That makes 4 pins, and you have only 3. Name fewer notches."
+  expect game.play(["undo"]) == "There's nothing to undo."
+  expect game.play(["strike bass 12 1 5 9 9"]).contains("Pins: 3 of 3.")
+}
+
+test "a smaller move over the budget is told how many pins to pull" {
+  var game = Game.new()
+  expect game.play(["strike bass 12 1 5 9", "strike snare 12 3 9"])
+    == "That makes 5 pins, and you have only 3. Pull 2 other pins first."
+  expect game.play(["pull bass 12 1", "strike snare 12 3 9"])
+    == "That makes 4 pins, and you have only 3. Pull 1 other pin first."
+  expect game.play(["pull bass 12 5", "strike snare 12 3 9"]).contains("Pins: 3 of 3.")
+}
+
+test "a full hole counts as a notch that's named, but needs no new pin" {
+  var game = Game.new()
+  expect game.play(["strike bass 12 1 5", "strike snare 6 3", "muffle bass 12 1 5 9 9"])
+    == "That makes 4 pins, and you have only 3. Pull 1 other pin first."
+  expect game.play(["strike bass 12 1 2 5 9"])
+    == "That makes 5 pins, and you have only 3. Name fewer notches."
+}
+
 test "work on a tune is kept while the player is away from it" {
   var game = Game.new()
   expect game.play(["s b 4 1", "s s 6 3", "next", "s b 3 1", "next", "tunes"]).starts_with("""
