@@ -8,7 +8,12 @@ pub type Attempt { pub readonly puzzle: Puzzle, pub readonly wheels: Wheels, pas
   claim @wheels.pins.size <= @puzzle.budget
   claim every earlier in @past { earlier.pins.size <= @puzzle.budget }
 
-pub type Refusal = over_budget(needed: Int) | empty_hole(Hole) | no_change | nothing_to_undo
+pub type Refusal = over_budget(needed: Int, Remedy) | empty_hole(Hole) | no_change | nothing_to_undo
+
+// What to do about a move that's over the budget.
+pub type Remedy =
+  | name_fewer        // It wouldn't fit even on empty wheels.
+  | pull_others(Int)  // Pull this many pins from holes that it doesn't name.
 
 pub fn Attempt.new(take puzzle: Puzzle) -> Attempt {
   claim result.puzzle == old puzzle and result.wheels.pins.is_empty() and result.past.is_empty()
@@ -32,7 +37,7 @@ fn Attempt.move_to(edit self, take next: Wheels) {
   claim succeeds == (old next.pins.size <= @puzzle.budget and old next != old @wheels)
   claim if succeeds { @wheels == old next and is_move(old self, self) } else { self == old self }
 
-  if next.pins.size > @puzzle.budget { fail Refusal.over_budget(next.pins.size) }
+  if next.pins.size > @puzzle.budget { fail Refusal.over_budget(next.pins.size, :pull_others(1)) }
   if next == @wheels { fail Refusal.no_change }
   @past.push(replace(edit @wheels, next))
 }
@@ -61,6 +66,12 @@ pub fn Attempt.place(edit self, pins: [Pin]) {
   }
 
   claim if succeeds { is_move(old self, self) } else { self == old self }
+
+  // A move over the budget gets a remedy, which never asks for more pins than there are to pull.
+  claim if needed > @puzzle.budget { fails :over_budget(total, _) and total == needed }
+  claim if fails :over_budget(_, :pull_others(count)) {
+    1 <= count <= before.pins.count(other => pins.all(pin => pin.hole != other.hole))
+  }
 
   var next = @wheels
   for at, pin in pins {

@@ -18,7 +18,8 @@ test "the known solution wins, and a pin too many spoils it" {
 test "the budget holds, but a pin can be swapped when it's all spent" {
   var attempt = small_attempt()
   attempt.place([strike(:bass, 4, 1), strike(:bass, 4, 2)])
-  expect attempt.place([strike(:bass, 4, 3), strike(:bass, 4, 4)]) fails :over_budget(4)
+  two_more = [strike(:bass, 4, 3), strike(:bass, 4, 4)]
+  expect attempt.place(two_more) fails :over_budget(4, :pull_others(1))
   attempt.place([strike(:bass, 4, 3)])
   attempt.place([muffle(:bass, 4, 1)])
   expect attempt.wheels.pins == [muffle(:bass, 4, 1), strike(:bass, 4, 2), strike(:bass, 4, 3)]

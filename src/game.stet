@@ -161,7 +161,7 @@ fn Game.obey(edit self, order: Command) -> List<Text> {
 
 fn Game.explain(self, refusal: Refusal) -> Text {
   match refusal {
-    :over_budget(needed) =>
+    :over_budget(needed, _) =>
       "That makes {needed} pins, and you have only {@attempt.puzzle.budget}. Pull one, or undo."
     :empty_hole(hole) =>
       "There's no {hole.drum.name} pin at notch {hole.notch + 1} of wheel {hole.size}."

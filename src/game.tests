@@ -14,6 +14,14 @@ fn reply_to(lines: [Str]) -> Text {
   game.play(lines)
 }
 
+// Types in as many of the position's pins as the budget allows.
+fn game_at(position: Position) -> Game {
+  var game = Game.new()
+  _ = game.play(["tune {position.tune + 1}"])
+  for pin in position.attempt(spare_pins: 4).wheels.pins { _ = game.respond(line_to_place(pin)) }
+  game
+}
+
 const won = "The carousel turns!"
 
 test "typing in the answer wins each tune, at the last line and not before" {
@@ -92,6 +100,34 @@ test "a full hole counts as a notch that's named, but needs no new pin" {
     == "That makes 4 pins, and you have only 3. Pull 1 other pin first."
   expect game.play(["strike bass 12 1 2 5 9"])
     == "That makes 5 pins, and you have only 3. Name fewer notches."
+}
+
+data Move { action: Action, hole: Hole, more_notches: List<u8> }
+
+// Pulls the other pins in a random order, and tries the move again after each.
+test "a move over the budget is accepted just when its advice has been taken" (
+  position: Position,
+  move: Move,
+  seed: u64,
+) {
+  var game = game_at(position), rng = random.new(seed)
+  holes = [move.hole]
+    + move.more_notches.map(number => Hole { ..move.hole, notch: Int(number) % move.hole.size })
+  line = line_for(move.action.name, holes)
+  refusal = game.play([line])
+  if not refusal.starts_with("That makes") { return }
+
+  var others = game.attempt.wheels.pins.filter(pin => not holes.has(pin.hole))
+  rng.shuffle(edit others)
+  for at, pin in others {
+    _ = game.respond(line_for("pull", [pin.hole]))
+    if game.play([line]).contains("Pins: ") {
+      expect refusal.contains("Pull {at + 1} other pin")
+      return
+    }
+  }
+
+  expect refusal.ends_with("Name fewer notches.")
 }
 
 test "work on a tune is kept while the player is away from it" {
@@ -219,9 +255,7 @@ test "typing what the hints say wins each tune, after a bad start" {
 }
 
 test "every beat that a hint names is marked, from a mess to a win" (position: Position) {
-  var game = Game.new()
-  _ = game.play(["tune {position.tune + 1}"])
-  for pin in position.attempt(spare_pins: 4).wheels.pins { _ = game.respond(line_to_place(pin)) }
+  var game = game_at(position)
   game.obey_hints()
 }
 

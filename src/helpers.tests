@@ -66,7 +66,7 @@ pub fn Position.attempt(self, spare_pins: u8) -> Attempt {
   left_out = @left_out.first_items(3).map(number => solution[Int(number) % solution.size])
   var attempt = Attempt.new(Puzzle.new(Wheels.of(solution), spare_pins))
   for pin in solution.filter(pin => not left_out.has(pin)) + @added {
-    attempt.place([pin]) catch :over_budget(_) | :no_change {}
+    attempt.place([pin]) catch :over_budget(_, _) | :no_change {}
   }
 
   attempt

@@ -57,7 +57,7 @@ test "if a finished drum has to come apart, it's the one that took too many pins
 fn follow_hints(take puzzle: Puzzle, mess: [Pin], preferred: Drum) {
   var attempt = Attempt.new(puzzle)
   for pin in mess {
-    attempt.place([pin]) catch :over_budget(_) | :no_change {}
+    attempt.place([pin]) catch :over_budget(_, _) | :no_change {}
   }
 
   for _ in 0..attempt.wheels.pins.size + attempt.puzzle.known.pins.size {
