@@ -22,6 +22,8 @@ None.
 12. It's the pin that strikes or muffles, so one wheel can carry both kinds, for any of the drums.
 13. When a hint tells me to listen to a beat, `show` straight after it draws that beat, marked wrong
     on that drum.
+14. If I pull as many other pins as a refusal tells me to, whichever I choose, the move is accepted.
+    There are always that many to pull, and fewer wouldn't do.
 
 ## Other rules that a player would notice
 - A notch has one hole for each drum. A pin put in a full hole replaces the one that's there, even
@@ -32,6 +34,8 @@ None.
 - The budget is the known solution's pins, plus up to two spare ones on easier cards.
 - A command with several notches is one move: it happens whole or not at all, and one undo takes it
   back. A move that would change nothing is refused.
+- A move over the budget is told to name fewer notches if it names more different ones than the
+  whole budget. Otherwise it's told how many pins to pull from holes that it doesn't name.
 - The hints and the board follow one drum: the one last pinned, pulled or asked about, or the bass
   after turning to a card. While that's right, they follow the first wrong one of bass, snare and
   cymbal. A refused move, `undo`, `clear`, `fold` and asking about a drum that's right don't count

@@ -60,6 +60,10 @@ text: they're about the pins, beats and hints that it's made from.
 - The pins on the wheels never exceed the budget, even after an undo.
 - Placing pins is accepted just when the result fits the budget and one of them is new. Pulling is
   accepted just when every hole has a pin. Either changes the holes that it names, and no others.
+- The advice on a move over the budget works. It's to name fewer notches just when the move names
+  more than the whole budget, and then no pulling of other pins would help. Otherwise there are as
+  many other pins as it says to pull, any of them will do, and fewer won't. src/remedies_work.stet
+  plays that player.
 - `clear` empties the wheels, and `undo` takes back exactly one move. They're refused only when
   there's nothing to clear or undo.
 - A line that's refused or isn't understood changes nothing.
@@ -94,8 +98,8 @@ text: they're about the pins, beats and hints that it's made from.
 - Reading commands, including that a hint's `Try:` line reads back as the move that the hint means.
 - All that's printed. Tests read the board, the folds and the words of each hint back against a
   plain model, on generated positions of the ten tunes. They type `show` after a hint that names a
-  beat, and look for its mark. The news of a win, `answer` and the list of tunes are tried on
-  examples.
+  beat and look for its mark, and they take the printed advice on a move over the budget. The news
+  of a win, `answer` and the list of tunes are tried on examples.
 - Which card a command turns to, which drum you're working on, which hint is remembered, and that
   every win is announced. Generated sessions compare these with a plain model, except for `next` and
   an unnumbered `random`, which have examples.

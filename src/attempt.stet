@@ -33,11 +33,16 @@ pub spec fn is_move(before: Attempt, after: Attempt) -> Bool {
 }
 
 // Every move goes through here, so that it's held to the budget and can be undone.
-fn Attempt.move_to(edit self, take next: Wheels) {
+fn Attempt.move_to(edit self, take next: Wheels, pins_placed: Size = 0) {
   claim succeeds == (old next.pins.size <= @puzzle.budget and old next != old @wheels)
   claim if succeeds { @wheels == old next and is_move(old self, self) } else { self == old self }
 
-  if next.pins.size > @puzzle.budget { fail Refusal.over_budget(next.pins.size, :pull_others(1)) }
+  excess = next.pins.size - @puzzle.budget
+  if excess > 0 {
+    remedy: Remedy = if pins_placed > @puzzle.budget { :name_fewer } else { :pull_others(excess) }
+    fail Refusal.over_budget(next.pins.size, remedy)
+  }
+
   if next == @wheels { fail Refusal.no_change }
   @past.push(replace(edit @wheels, next))
 }
@@ -68,9 +73,11 @@ pub fn Attempt.place(edit self, pins: [Pin]) {
   claim if succeeds { is_move(old self, self) } else { self == old self }
 
   // A move over the budget gets a remedy, which never asks for more pins than there are to pull.
+  spec others = before.pins.filter(other => pins.all(pin => pin.hole != other.hole))
   claim if needed > @puzzle.budget { fails :over_budget(total, _) and total == needed }
+  claim (fails :over_budget(_, :name_fewer)) == (pins.size > @puzzle.budget)
   claim if fails :over_budget(_, :pull_others(count)) {
-    1 <= count <= before.pins.count(other => pins.all(pin => pin.hole != other.hole))
+    count == needed - @puzzle.budget and 1 <= count <= others.size
   }
 
   var next = @wheels
@@ -95,7 +102,11 @@ pub fn Attempt.place(edit self, pins: [Pin]) {
     next.put(pin)
   }
 
-  @move_to(next)
+  // The wheels now hold all the new pins, and at most the others besides.
+  proof pigeonhole(pins, pin => pin, next.pins)
+  proof pigeonhole(next.pins, pin => pin, pins + others)
+
+  @move_to(next, pins_placed: pins.size)
 }
 
 // These holes are empty, and the others are as they were.

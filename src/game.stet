@@ -161,8 +161,14 @@ fn Game.obey(edit self, order: Command) -> List<Text> {
 
 fn Game.explain(self, refusal: Refusal) -> Text {
   match refusal {
-    :over_budget(needed, _) =>
-      "That makes {needed} pins, and you have only {@attempt.puzzle.budget}. Pull one, or undo."
+    :over_budget(needed, remedy) => {
+      advice = match remedy {
+        :name_fewer => "Name fewer notches."
+        :pull_others(count) => "Pull {count.with_noun("other pin", "other pins")} first."
+      }
+
+      "That makes {needed} pins, and you have only {@attempt.puzzle.budget}. {advice}"
+    }
     :empty_hole(hole) =>
       "There's no {hole.drum.name} pin at notch {hole.notch + 1} of wheel {hole.size}."
     :no_change => "The wheels are already that way."

@@ -67,7 +67,8 @@ test "matching once round doesn't win" {
 test "refusals are explained, and leave the board as it was" {
   var game = Game.new()
   before = game.play(["s b 4 1", "show"])
-  expect game.play(["s s 6 1 2 3"]) == "That makes 4 pins, and you have only 3. Pull one, or undo."
+  expect game.play(["s s 6 1 2 3"])
+    == "That makes 4 pins, and you have only 3. Pull 1 other pin first."
   expect game.play(["p b 4 1 2"]) == "There's no bass pin at notch 2 of wheel 4."
   expect game.play(["s b 4 1"]) == "The wheels are already that way."
   expect game.play(["s b 4 2 5"]) == "Wheel 4 has notches 1 to 4."
@@ -353,11 +354,8 @@ fn Model.expect_board(self, reply: Str) {
 }
 
 fn Model.move(edit self, line: Str, next: [Pin], drum: Drum) {
-  budget = @game.attempt.puzzle.budget
   reply = @game.play([line])
-  if next.size > budget {
-    expect reply == "That makes {next.size} pins, and you have only {budget}. Pull one, or undo."
-  } else if Set.of(next) == Set.of(@placed()) {
+  if Set.of(next) == Set.of(@placed()) {
     expect reply == "The wheels are already that way."
   } else {
     @positions[@card].push(next)
@@ -378,7 +376,19 @@ fn Model.place(edit self, action: Action, holes: [Hole]) {
     next.push(Pin { action, hole })
   }
 
-  @move(line_for(action.name, holes), next, holes[0].drum)
+  line = line_for(action.name, holes)
+  budget = @game.attempt.puzzle.budget
+  if next.size <= budget { return @move(line, next, holes[0].drum) }
+
+  advice = if Set.of(holes).size > budget {
+    "Name fewer notches."
+  } else if next.size == budget + 1 {
+    "Pull 1 other pin first."
+  } else {
+    "Pull {next.size - budget} other pins first."
+  }
+
+  expect @game.play([line]) == "That makes {next.size} pins, and you have only {budget}. {advice}"
 }
 
 fn Model.pull(edit self, holes: [Hole]) {
