@@ -24,6 +24,12 @@ None.
     on that drum.
 14. If I pull as many other pins as a refusal tells me to, whichever I choose, the move is accepted.
     There are always that many to pull, and fewer wouldn't do.
+15. With `--save`, after any reply I can kill the program, start it on the same file, and play on
+    exactly as if I'd just turned to the card that I was on. Only the numbers of fresh random cards
+    may differ. Killing it at any other moment leaves a file that opens, too.
+16. A record is a win that I made on that card, with the help that I'd had by then. It never gets
+    worse.
+17. A file that's refused is left as it was, and no file can put me over a budget, even by `undo`.
 
 ## Other rules that a player would notice
 - A notch has one hole for each drum. A pin put in a full hole replaces the one that's there, even
@@ -51,8 +57,17 @@ None.
   comes from a drum that has more pins than the known solution gives it, if there is one.
 - A hint gives its move only if the last hint on this card was the same one. Turning to a card
   starts its hints afresh, from the bass.
-- Hints and `answer` cost nothing, and every tune is open from the start.
-- Work on each card is kept until the program ends. Nothing is saved between runs.
+- Hints and `answer` cost no pins, but count as help toward a record. `answer` counts even on a card
+  that's won. Every tune is open from the start.
+- A `pull` that wins can set a record. An `undo` never does, since that win was counted when it was
+  first made.
+- Without `--save`, work on each card is kept until the program ends.
+- The file is written only when something that it holds has changed. So opening it, looking around
+  and `quit` never overwrite another run's save, and a read-only file fails at the first change.
+- An empty file is refused, and so is one that's damaged or has anything added.
+- A file breaks a rule if it names a tune or a hole that doesn't exist, or has two pins in a hole or
+  a position over the budget. So does one with a record that doesn't win, that had more help than
+  its card remembers, or that misses a better win on the wheels or in the undo history.
 - `next` after the last tune gives a hard random card, and after a random card another of its level.
   `random` alone is medium.
 - Commands ignore case, and any start of a drum's name will do. The end of input is like `quit`.
