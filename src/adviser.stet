@@ -31,12 +31,13 @@ pub fn Adviser.nudge(self, attempt: Attempt) -> Text? {
   "{subject} Type hint for more."
 }
 
-pub fn Adviser.ask(edit self, attempt: Attempt) -> List<Text> {
+pub fn Adviser.ask(edit self, edit attempt: Attempt) -> List<Text> {
   // The move is only given away if the last thing asked for was its clue.
   claim before spell_out(_, given) { (old @last_asked) == given }
 
   found = hint.starting_with(attempt, @drum)
     else return ["You need no hint: the organ is playing the card."]
+  attempt.note_help(:hints)
   is_repeat = @last_asked == found
   @last_asked = found
   if is_repeat {
@@ -46,12 +47,12 @@ pub fn Adviser.ask(edit self, attempt: Attempt) -> List<Text> {
   }
 }
 
-pub fn Adviser.ask_about(edit self, attempt: Attempt, drum: Drum) -> List<Text> {
+pub fn Adviser.ask_about(edit self, edit attempt: Attempt, drum: Drum) -> List<Text> {
   claim before spell_out(_, given) { (old @last_asked) == given }
 
   if hint.for_drum(attempt, drum) is none { return ["The {drum.name} already matches the card."] }
   @listen_to(drum)
-  @ask(attempt)
+  @ask(edit attempt)
 }
 
 fn clue(found: Hint) -> Text {

@@ -8,7 +8,7 @@ fn advice(pins: [Pin]) -> List<Text> {
   var attempt = Attempt.new(tunes.book[2].puzzle()), adviser = Adviser.new()
   attempt.place([strike(:bass, 5, 1)] + pins)
   adviser.listen_to(:snare)
-  [adviser.nudge(attempt) else "no nudge"] + adviser.ask(attempt) + adviser.ask(attempt)
+  [adviser.nudge(attempt) else "no nudge"] + adviser.ask(edit attempt) + adviser.ask(edit attempt)
 }
 
 test "a pulse, with its exceptions" {
@@ -71,13 +71,13 @@ fn beats_of(card: [Pin], pin: Pin, is_played: Bool) -> List<Int> {
 
 // Takes the pin from the line that the player is told to type, and checks every other word against
 // that pin and the model's card. Returns the move.
-fn expect_true_words(attempt: Attempt, drum: Drum) -> command.Command? {
+fn expect_true_words(edit attempt: Attempt, drum: Drum) -> command.Command? {
   (card, placed) = (attempt.puzzle.known.pins, attempt.wheels.pins)
   var adviser = Adviser.new()
   adviser.listen_to(drum)
   nudge = try adviser.nudge(attempt)
-  [clue, "Ask again for the move."] = adviser.ask(attempt) else panic("the clue comes first")
-  reply = adviser.ask(attempt)
+  [clue, "Ask again for the move."] = adviser.ask(edit attempt) else panic("the clue comes first")
+  reply = adviser.ask(edit attempt)
   expect reply.all(line => line.size <= 80)
   said = reply[..reply.size - 1].join(" ").words().list().join(" ")
   line = reply[reply.size - 1].strip_prefix("Try: ") else panic("no move is given")
@@ -130,7 +130,7 @@ fn expect_true_words(attempt: Attempt, drum: Drum) -> command.Command? {
 
 fn expect_true_words_until_won(take attempt: Attempt, drum: Drum) {
   for _ in 0..attempt.wheels.pins.size + attempt.puzzle.known.pins.size {
-    move = expect_true_words(attempt, drum) else break
+    move = expect_true_words(edit attempt, drum) else break
     if move is :place(pins) { attempt.place(pins) }
     if move is :pull(holes) { attempt.pull(holes) }
   }

@@ -1,9 +1,17 @@
-// The player's work on one puzzle: the pins that are in, and the way back.
+// The player's work on one puzzle: the pins that are in, the way back, and the help they've had.
 import ./card { agree_forever }
 import ./puzzle { Puzzle }
 import ./wheels { Drum, Hole, Pin, Wheels }
 
-pub type Attempt { pub readonly puzzle: Puzzle, pub readonly wheels: Wheels, past: List<Wheels> }
+// From the least to the most.
+pub type Help = unaided | hints | answer
+
+pub type Attempt {
+  pub readonly puzzle: Puzzle,
+  pub readonly wheels: Wheels,
+  past: List<Wheels>,
+  pub readonly help: Help = :unaided,  // the most so far
+}
   // The player is never over budget, and can't get there by undoing.
   claim @wheels.pins.size <= @puzzle.budget
   claim every earlier in @past { earlier.pins.size <= @puzzle.budget }
@@ -27,9 +35,25 @@ pub fn Attempt.is_won(self) -> Bool {
   @puzzle.card.is_played_by(@wheels)
 }
 
+// The help is now at least this much, and nothing else has changed.
+pub spec fn is_helped(help: Help, before: Attempt, after: Attempt) -> Bool {
+  Int(after.help) == max(Int(before.help), Int(help))
+    and after.puzzle == before.puzzle
+    and after.wheels == before.wheels
+    and after.past == before.past
+}
+
+pub fn Attempt.note_help(edit self, help: Help) {
+  claim is_helped(help, old self, self)
+
+  if Int(help) > Int(@help) { @help = help }
+}
+
 // One move was made on the same puzzle, and it's the next that an undo will take back.
 pub spec fn is_move(before: Attempt, after: Attempt) -> Bool {
-  after.puzzle == before.puzzle and after.past == before.past + [before.wheels]
+  after.puzzle == before.puzzle
+    and after.past == before.past + [before.wheels]
+    and after.help == before.help
 }
 
 // Every move goes through here, so that it's held to the budget and can be undone.

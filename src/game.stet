@@ -1,7 +1,7 @@
 // A sitting at the organ: takes the player's commands, and gives back the lines to print.
 import random { Rng }
 import ./adviser { Adviser }
-import ./attempt { Attempt, Refusal, are_emptied, are_placed, is_move, pins_needed }
+import ./attempt { Attempt, Refusal, are_emptied, are_placed, is_helped, is_move, pins_needed }
 import ./board
 import ./card { agree_forever }
 import ./command { Command, Mistake, TuneIndex, line_to_place }
@@ -106,7 +106,8 @@ fn Game.obey(edit self, order: Command) -> List<Text> {
     else => true
   }
 
-  // A move does as it says, and no other command touches the work on this card.
+  // A move does as it says. The answer counts as help, and so does a hint about something that's
+  // wrong. No other command touches the work on this card.
   claim if succeeds {
     match order {
       :place(pins) => is_move(before, @attempt) and are_placed(pins, before.wheels, @attempt.wheels)
@@ -114,6 +115,10 @@ fn Game.obey(edit self, order: Command) -> List<Text> {
         is_move(before, @attempt) and are_emptied(holes, before.wheels, @attempt.wheels)
       :undo => is_move(@attempt, before)
       :clear => is_move(before, @attempt) and @attempt.wheels.pins.is_empty()
+      :answer => is_helped(:answer, before, @attempt)
+      :hint(none) if not before.is_won() => is_helped(:hints, before, @attempt)
+      :hint(some(drum)) if not agree_forever(before.puzzle.card, before.wheels, drum) =>
+        is_helped(:hints, before, @attempt)
       else => @work_on(old @source) == before
     }
   }
@@ -141,8 +146,8 @@ fn Game.obey(edit self, order: Command) -> List<Text> {
     :clear => @attempt.clear()
     :show => return @opening()
     :fold(drum, size) => return board.fold(@attempt, drum, size)
-    :hint(none) => return @adviser.ask(@attempt)
-    :hint(some(drum)) => return @adviser.ask_about(@attempt, drum)
+    :hint(none) => return @adviser.ask(edit @attempt)
+    :hint(some(drum)) => return @adviser.ask_about(edit @attempt, drum)
     :answer => return @answer()
     :list_tunes => return @contents()
     :open_tune(index) => return @turn_to(:tune(index))
@@ -239,7 +244,8 @@ fn victory(attempt: Attempt) -> List<Text> {
   lines + ["Type next for another tune."]
 }
 
-fn Game.answer(self) -> List<Text> {
+fn Game.answer(edit self) -> List<Text> {
+  @attempt.note_help(:answer)
   ["One solution, starting from empty wheels:"]
     + @attempt.puzzle.known.pins.map(pin => "  {line_to_place(pin)}")
 }

@@ -1,3 +1,4 @@
+import ./attempt { Help }
 import ./helpers { Position, model_cycle, model_drum_slip, model_followed, model_slip }
 import ./hint { Hint }
 import ./wheels { Action, Hole, Pin, Wheels, strike }
@@ -304,6 +305,24 @@ test "hints on a new card start from the bass" {
   expect reply_to(["s s 6 3", "tune 6"]) == reply_to(["tune 6"])
 }
 
+fn help_after(lines: [Str]) -> Help {
+  var game = Game.new()
+  _ = game.play(lines)
+  game.attempt.help
+}
+
+test "a hint counts as help only if it gives a clue or a move" {
+  expect help_after([each("hint", "hint snare")]) == :hints
+  expect help_after(["fold bass 4", "s b 4 1", "hint bass", "show", "s s 6 3", "hint"]) == :unaided
+}
+
+test "each card remembers the most help that it has had" {
+  expect help_after(["hint", "answer", "hint"]) == :answer
+  expect help_after(["s b 4 1", "hint", each("undo", "clear")]) == :hints
+  expect help_after(["answer", "tune 2"]) == :unaided
+  expect help_after(["answer", "tune 2", "tune 1"]) == :answer
+}
+
 // With few cards, wheels and notches, generated steps often meet the same ones.
 type Small = Int where 0 <= it <= 2
 type Notches = List<Small> where 1 <= it.size <= 3
@@ -435,10 +454,10 @@ fn Model.hint(edit self, about: Drum?) {
   if is_won { return }
 
   // A new adviser gives the clue and then the move, in words that adviser.tests checks.
-  var adviser = Adviser.new()
+  var adviser = Adviser.new(), attempt = copy @game.attempt
   adviser.listen_to(@drum)
-  clue = adviser.ask(@game.attempt).join("\n")
-  move = adviser.ask(@game.attempt).join("\n")
+  clue = adviser.ask(edit attempt).join("\n")
+  move = adviser.ask(edit attempt).join("\n")
   found = hint.starting_with(@game.attempt, @drum)
   expect reply == if @last_hint == found { move } else { clue }
   @last_hint = found
