@@ -1,20 +1,36 @@
-// The player's work on one puzzle: the pins that are in, the way back, and the help they've had.
+// The player's work on one puzzle: the pins that are in, the way back, their help and their record.
 import ./card { agree_forever }
 import ./puzzle { Puzzle }
 import ./wheels { Drum, Hole, Pin, Wheels }
-
-// From the least to the most.
-pub type Help = unaided | hints | answer
+import ./win { Help, Win }
 
 pub type Attempt {
   pub readonly puzzle: Puzzle,
   pub readonly wheels: Wheels,
   past: List<Wheels>,
   pub readonly help: Help = :unaided,  // the most so far
+  pub readonly record: Win? = none,    // the best so far
 }
   // The player is never over budget, and can't get there by undoing.
   claim @wheels.pins.size <= @puzzle.budget
   claim every earlier in @past { earlier.pins.size <= @puzzle.budget }
+
+  // The record is a real win, and an undo can't reach a better one.
+  claim if @record is some(win) { is_fair(win, @puzzle, @help) }
+  claim not sets_record(@wheels, @puzzle, @help, @record)
+  claim every earlier in @past { not sets_record(earlier, @puzzle, @help, @record) }
+
+// Whether a player who has now had this much help could have made this win.
+fn is_fair(win: Win, puzzle: Puzzle, help: Help) -> Bool {
+  win.wheels.pins.size <= puzzle.budget
+    and Int(win.help) <= Int(help)
+    and puzzle.card.is_played_by(win.wheels)
+}
+
+fn sets_record(wheels: Wheels, puzzle: Puzzle, help: Help, record: Win?) -> Bool {
+  if record is some(best) and not Win { wheels, help }.beats(best) { return false }
+  puzzle.card.is_played_by(wheels)
+}
 
 pub type Refusal = over_budget(needed: Int, Remedy) | empty_hole(Hole) | no_change | nothing_to_undo
 
@@ -41,6 +57,7 @@ pub spec fn is_helped(help: Help, before: Attempt, after: Attempt) -> Bool {
     and after.puzzle == before.puzzle
     and after.wheels == before.wheels
     and after.past == before.past
+    and after.record == before.record
 }
 
 pub fn Attempt.note_help(edit self, help: Help) {
@@ -56,10 +73,19 @@ pub spec fn is_move(before: Attempt, after: Attempt) -> Bool {
     and after.help == before.help
 }
 
-// Every move goes through here, so that it's held to the budget and can be undone.
+// If the move won, and that's the first win or a better one, it's the record. Otherwise the old
+// record stands.
+pub spec fn is_scored(before: Attempt, after: Attempt) -> Bool {
+  win = Win { wheels: after.wheels, help: before.help }
+  is_best = if before.record is some(best) { win.beats(best) } else { true }
+  if after.is_won() and is_best { after.record == win } else { after.record == before.record }
+}
+
+// Every move goes through here, so that it's held to the budget, is scored and can be undone.
 fn Attempt.move_to(edit self, take next: Wheels, pins_placed: Size = 0) {
   claim succeeds == (old next.pins.size <= @puzzle.budget and old next != old @wheels)
   claim if succeeds { @wheels == old next and is_move(old self, self) } else { self == old self }
+  claim is_scored(old self, self)
 
   excess = next.pins.size - @puzzle.budget
   if excess > 0 {
@@ -69,6 +95,9 @@ fn Attempt.move_to(edit self, take next: Wheels, pins_placed: Size = 0) {
 
   if next == @wheels { fail Refusal.no_change }
   @past.push(replace(edit @wheels, next))
+  if sets_record(@wheels, @puzzle, @help, @record) {
+    @record = Win { wheels: @wheels, help: @help }
+  }
 }
 
 // How many pins the wheels would carry with these too, if each is for a different hole.

@@ -1,7 +1,9 @@
 // A sitting at the organ: takes the player's commands, and gives back the lines to print.
 import random { Rng }
 import ./adviser { Adviser }
-import ./attempt { Attempt, Refusal, are_emptied, are_placed, is_helped, is_move, pins_needed }
+import ./attempt {
+  Attempt, Refusal, are_emptied, are_placed, is_helped, is_move, is_scored, pins_needed,
+}
 import ./board
 import ./card { agree_forever }
 import ./command { Command, Mistake, TuneIndex, line_to_place }
@@ -9,6 +11,7 @@ import ./composer { Level }
 import ./puzzle { Puzzle }
 import ./tunes
 import ./wheels { Drum }
+import ./win { Win }
 
 const introduction = """
   WHEELS FOR THE BAND ORGAN
@@ -123,6 +126,12 @@ fn Game.obey(edit self, order: Command) -> List<Text> {
     }
   }
 
+  // A move that wins is scored, and no command makes a record worse.
+  claim if order is :place(_) | :pull(_) | :undo | :clear { is_scored(before, @attempt) }
+  claim if before.record is some(best) {
+    @work_on(old @source)?.record is some(kept) and not best.beats(kept)
+  }
+
   // No command touches the work on another.
   claim every source: Source {
     if source != old @source and (old self).work_on(source) is some(work) {
@@ -133,6 +142,7 @@ fn Game.obey(edit self, order: Command) -> List<Text> {
   // The first hint after a change of cards is only a clue.
   claim if @source != old @source { @adviser.is_fresh() }
 
+  best = @attempt.record
   match order {
     :place(pins) => {
       @attempt.place(pins)
@@ -161,7 +171,7 @@ fn Game.obey(edit self, order: Command) -> List<Text> {
     }
   }
 
-  @position()
+  @position(beaten: if @attempt.record == best { none } else { best })
 }
 
 fn Game.explain(self, refusal: Refusal) -> Text {
@@ -217,14 +227,15 @@ fn Game.opening(self) -> List<Text> {
   ["== {title} ({@attempt.puzzle.card.length()} beats) ==", blurb, ""] + @position()
 }
 
-fn Game.position(self) -> List<Text> {
+// `beaten` is the record that a move has just replaced.
+fn Game.position(self, beaten: Win? = none) -> List<Text> {
   var lines = board.draw(@attempt, @adviser.drum)
-  if @attempt.is_won() { lines += victory(@attempt) }
+  if @attempt.is_won() { lines += victory(@attempt, beaten) }
   if @adviser.nudge(@attempt) is some(nudge) { lines.push(nudge) }
   lines
 }
 
-fn victory(attempt: Attempt) -> List<Text> {
+fn victory(attempt: Attempt, beaten: Win? = none) -> List<Text> {
   proved require every drum: Drum { agree_forever(attempt.puzzle.card, attempt.wheels, drum) }
 
   cycle = attempt.wheels.cycle(attempt.puzzle.card.length())
@@ -241,6 +252,10 @@ fn victory(attempt: Attempt) -> List<Text> {
     lines.push("The organ's builder needed {known} pins. You've done better!")
   }
 
+  if beaten is some(win) {
+    lines.push("That beats your best of {win.wheels.pins.size} pins.")
+  }
+
   lines + ["Type next for another tune."]
 }
 
@@ -251,8 +266,13 @@ fn Game.answer(edit self) -> List<Text> {
 }
 
 fn progress(attempt: Attempt) -> Text {
-  used = attempt.wheels.pins.size
-  if attempt.is_won() { "restored with {used} pins" } else if used > 0 { "started" } else { "" }
+  win = attempt.record else return if attempt.wheels.pins.is_empty() { "" } else { "started" }
+  used = win.wheels.pins.size
+  match win.help {
+    :unaided => "restored with {used} pins, unaided"
+    :hints => "restored with {used} pins and hints"
+    :answer => "restored with {used} pins and the answer"
+  }
 }
 
 fn Game.contents(self) -> List<Text> {

@@ -1,7 +1,7 @@
-import ./attempt { Help }
 import ./helpers { Position, model_cycle, model_drum_slip, model_followed, model_slip }
 import ./hint { Hint }
 import ./wheels { Action, Hole, Pin, Wheels, strike }
+import ./win { Help }
 
 // Plays these lines, and returns the reply to the last.
 fn Game.play(edit self, lines: [Str]) -> Text {
@@ -135,7 +135,7 @@ test "a move over the budget is accepted just when its advice has been taken" (
 test "work on a tune is kept while the player is away from it" {
   var game = Game.new()
   expect game.play(["s b 4 1", "s s 6 3", "next", "s b 3 1", "next", "tunes"]).starts_with("""
-       1  First Turn               12 beats  restored with 2 pins
+       1  First Turn               12 beats  restored with 2 pins, unaided
        2  Three Against Four       12 beats  started
     >  3  The Missing Step         10 beats
 
@@ -323,6 +323,55 @@ test "each card remembers the most help that it has had" {
   expect help_after(["answer", "tune 2", "tune 1"]) == :answer
 }
 
+// What `tunes` says of the first tune after these lines.
+fn status_after(lines: [Str]) -> Text {
+  var game = Game.new()
+  _ = game.play(lines)
+  (game.play(["tunes"]).lines()[0].cut_text("beats").1 else panic("no length")).trim()
+}
+
+test "a record has the help that came before the win, and not after" {
+  expect status_after(["s b 4 1", "s s 6 3", "answer"]) == "restored with 2 pins, unaided"
+  expect status_after(["hint", "s b 4 1", "s s 6 3", "answer"]) == "restored with 2 pins and hints"
+  expect status_after(["answer", "s b 4 1", "s s 6 3"]) == "restored with 2 pins and the answer"
+}
+
+test "a record outlasts its pins, and a better win names it in that reply alone" {
+  var game = Game.new()
+  expect game.play(["strike bass 4 1", "strike snare 12 3 9", "hint", "clear", "tunes"])
+    .starts_with(">  1  First Turn               12 beats  restored with 3 pins, unaided\n")
+  expect game.play(["strike bass 4 1", "strike snare 6 3"])
+    .ends_with("again. ***\nThat beats your best of 3 pins.\nType next for another tune.")
+  for line in ["show", "pull snare 6 3", "undo", "tune 1"] {
+    expect not game.play([line]).contains("That beats")
+  }
+
+  expect game.play(["answer", "tunes"]).contains("restored with 2 pins, unaided\n")
+}
+
+test "less help is better than fewer pins" {
+  var game = Game.new()
+  expect game.play(["strike bass 4 1", "strike snare 12 3 9", "undo", "hint", "strike snare 6 3"])
+    .ends_with("again. ***\nType next for another tune.")
+  expect game.play(["tunes"]).contains("restored with 3 pins, unaided\n")
+}
+
+test "a tie keeps the old record" {
+  expect not reply_to(["s b 4 1", "s s 12 3 9", "undo", "m c 2 1", "s s 6 3"])
+    .contains("That beats")
+}
+
+test "a pull can beat a record, and that's said after the other remarks" {
+  var game = Game.new()
+  answer = game.play(["random easy 9", "m c 3 1 2", "answer"])
+  _ = game.play(answer.lines()[1..])
+  expect game.play(["p c 3 1"]).ends_with("""
+    It can be done with 4 pins, if you care to try.
+    That beats your best of 6 pins.
+    Type next for another tune.
+    """)
+}
+
 // With few cards, wheels and notches, generated steps often meet the same ones.
 type Small = Int where 0 <= it <= 2
 type Notches = List<Small> where 1 <= it.size <= 3
@@ -331,6 +380,8 @@ type Step =
   | place(Action, Drum, wheel: Small, Notches)
   | pull(Drum, wheel: Small, Notches)
   | place_next_of_solution
+  | place_solution
+  | place_spare
   | pull_oldest
   | undo
   | clear
@@ -338,7 +389,9 @@ type Step =
   | random(Small)
   | hint(Drum?)
   | hint_twice
-  | look(Small)
+  | answer
+  | list
+  | fold
   | nonsense
 
 // A plain model of a sitting. For each card it keeps every position that an undo could reach, and
@@ -349,6 +402,45 @@ type Model {
   positions: Map<Text, List<List<Pin>>> = Map.of_pairs([("tune 1", [[]])]),
   drum: Drum = :bass,
   last_hint: Hint? = none,
+  hinted: Set<Text> = Set(),
+  answered: Set<Text> = Set(),
+  wins: List<(Text, Score)> = [],  // all of them, even those made by an undo
+}
+
+// The help, from 0 to 2, and then the pins.
+type Score = (Int, Int)
+
+fn Model.best(self, card: Str) -> Score? {
+  @wins.filter(win => win.0 == card).map(win => win.1).min()
+}
+
+fn Model.score_move(edit self, reply: Str) {
+  best = @best(@card)
+  if model_slip(@solution(), @placed()) is none {
+    had = if @answered.has(@card) { 2 } else if @hinted.has(@card) { 1 } else { 0 }
+    @wins.push((@card, (had, @placed().size)))
+  }
+
+  if best is some((_, pins)) and @best(@card) != best {
+    expect reply.ends_with("\nThat beats your best of {pins} pins.\nType next for another tune.")
+  } else {
+    expect not reply.contains("That beats")
+  }
+}
+
+fn Model.status(self, card: Str) -> Text {
+  if @best(card) is some((had, pins)) {
+    return "restored with {pins} pins" + [", unaided", " and hints", " and the answer"][had]
+  }
+
+  if @positions.get(card) is some([.., [_, ..]]) { "started" } else { "" }
+}
+
+fn Model.expect_lists(edit self) {
+  tunes_reply = @game.play(["tunes"])
+  for at, line in tunes_reply.lines() {
+    expect line.ends_with("beats  {@status("tune {at + 1}")}".trim_end())
+  }
 }
 
 fn Model.placed(self) -> List<Pin> { @positions[@card].last() else panic("there's always one") }
@@ -380,6 +472,7 @@ fn Model.move(edit self, line: Str, next: [Pin], drum: Drum) {
     @positions[@card].push(next)
     @drum = drum
     @expect_board(reply)
+    @score_move(reply)
   }
 }
 
@@ -427,6 +520,7 @@ fn Model.undo(edit self) {
   } else {
     _ = @positions[@card].pop()
     @expect_board(reply)
+    @score_move(reply)
   }
 }
 
@@ -461,6 +555,7 @@ fn Model.hint(edit self, about: Drum?) {
   found = hint.starting_with(@game.attempt, @drum)
   expect reply == if @last_hint == found { move } else { clue }
   @last_hint = found
+  @hinted.add(@card)
 }
 
 fn holes_at(drum: Drum, wheel: Small, notches: Notches) -> List<Hole> {
@@ -475,6 +570,8 @@ fn Model.take_step(edit self, step: Step) {
         is some(pin) {
       @place(pin.action, [pin.hole])
     }
+    :place_solution => for pin in @solution() { @place(pin.action, [pin.hole]) }
+    :place_spare => @place(:muffle, holes_at(:cymbal, 0, [0]))
     :pull_oldest => if @placed().first() is some(pin) { @pull([pin.hole]) }
     :undo => @undo()
     :clear => @move("clear", [], @drum)
@@ -482,7 +579,12 @@ fn Model.take_step(edit self, step: Step) {
     :random(number) => @turn_to("random easy {number}")
     :hint(about) => @hint(about)
     :hint_twice => for _ in 0..2 { @hint(none) }
-    :look(at) => _ = @game.play([["answer", "tunes", "fold snare 5"][at]])
+    :answer => {
+      _ = @game.play(["answer"])
+      @answered.add(@card)
+    }
+    :list => @expect_lists()
+    :fold => _ = @game.play(["fold snare 5"])
     :nonsense => expect @game.play(["strike bass 4 1 5"]) == "Wheel 4 has notches 1 to 4."
   }
 
@@ -493,11 +595,13 @@ fn Model.take_step(edit self, step: Step) {
 test "a session agrees with a plain model" (steps: List<Step>) {
   var model = Model {}
   for step in steps { model.take_step(step) }
+  model.expect_lists()
 }
 
 test "a long session agrees with a plain model" (steps: [Step; 60]) {
   var model = Model {}
   for step in steps { model.take_step(step) }
+  model.expect_lists()
 }
 
 test "a pin that was swapped in its hole gets a new clue, even in the same words" {

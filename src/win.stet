@@ -1,0 +1,20 @@
+// A win on a card, and which of two is the better.
+import ./wheels { Wheels }
+
+// From the least to the most.
+pub type Help = unaided | hints | answer
+
+// It keeps the pins and not just their number, so that a record can be checked against its card.
+pub data Win { wheels: Wheels, help: Help }
+
+pub fn Win.beats(self, other: Win) -> Bool {
+  // Less help is better, and then fewer pins.
+  claim result
+    == if @help == other.help {
+      @wheels.pins.size < other.wheels.pins.size
+    } else {
+      @help == :unaided or other.help == :answer
+    }
+
+  (Int(@help), @wheels.pins.size) < (Int(other.help), other.wheels.pins.size)
+}
