@@ -17,6 +17,7 @@ pub type Command =
   | list_tunes
   | open_tune(TuneIndex)
   | compose(Level, number: Int?)
+  | list_attic
   | next
   | help
   | quit
@@ -116,6 +117,7 @@ pub fn parse(line: Str) -> Command {
     ["tunes"] => :list_tunes
     ["tune", ..] => :open_tune(parse_tune(words[1..]))
     ["random", ..] => parse_random(words[1..])
+    ["attic"] => :list_attic
     ["next" | "n"] => :next
     ["help" | "?"] => :help
     ["quit" | "q" | "exit"] => :quit

@@ -35,6 +35,7 @@ const help = """
   answer                      give away a solution
   tunes, tune N, next         list the tunes, or turn to another
   random LEVEL [NUMBER]       make up an easy, medium or hard card
+  attic                       list your work on random cards
   quit                        leave the fair
 
   A pin at notch 2 of wheel 5 acts on beats 2, 7, 12 and so on, for ever.
@@ -65,6 +66,7 @@ pub type Game {
   // Work is never filed under another card's name.
   claim @attempt.puzzle == @source.puzzle()
   claim every source, attempt in @shelf { attempt.puzzle == source.puzzle() }
+  claim not @shelf.has(@source)
 
 // The player's work on a card, or none if they've never turned to it.
 spec fn Game.work_on(self, source: Source) -> Attempt? {
@@ -163,6 +165,7 @@ fn Game.obey(edit self, order: Command) -> List<Text> {
     :open_tune(index) => return @turn_to(:tune(index))
     :compose(level, some(number)) => return @turn_to(:composed(level, number))
     :compose(level, none) => return @turn_to(@fresh_card(level))
+    :list_attic => return @attic()
     :next => return @turn_to(@following())
     :help => return [help]
     :quit => {
@@ -290,4 +293,19 @@ fn Game.contents(self) -> List<Text> {
   }
 
   lines
+}
+
+fn Game.attic(self) -> List<Text> {
+  var cards = @shelf.map((source, attempt) => (source, progress(attempt)))
+  cards.push((@source, progress(@attempt)))
+  var rows = List<(Int, Int, Text)>()
+  for (source, status) in cards {
+    if source is :composed(level, number) and not status.is_empty() {
+      marker = if source == @source { ">" } else { " " }
+      rows.push((Int(level), number, "{marker} random {level.name} {number}: {status}"))
+    }
+  }
+
+  if rows.is_empty() { return ["You have no work on random cards."] }
+  rows.sorted().map(((_, _, line)) => line)
 }

@@ -372,6 +372,28 @@ test "a pull can beat a record, and that's said after the other remarks" {
     """)
 }
 
+test "the attic leaves out tunes, and random cards with no pin and no record" {
+  expect reply_to(["s b 4 1", "random easy 1", "answer", "random", "s b 4 1", "clear", "attic"])
+    == "You have no work on random cards."
+  expect reply_to(["help"])
+    .contains("hard card\nattic                       list your work on random cards\nquit")
+}
+
+test "the attic is in order of level, and then of number" {
+  var game = Game.new()
+  for card in ["hard 1", "easy 10", "medium 5", "easy -3", "easy 9", "medium 5"] {
+    _ = game.play(["random {card}", "s b 4 1"])
+  }
+
+  expect game.play(["attic"]) == """
+      random easy -3: started
+      random easy 9: started
+      random easy 10: started
+    > random medium 5: started
+      random hard 1: started
+    """
+}
+
 // With few cards, wheels and notches, generated steps often meet the same ones.
 type Small = Int where 0 <= it <= 2
 type Notches = List<Small> where 1 <= it.size <= 3
@@ -441,6 +463,12 @@ fn Model.expect_lists(edit self) {
   for at, line in tunes_reply.lines() {
     expect line.ends_with("beats  {@status("tune {at + 1}")}".trim_end())
   }
+
+  rows = ["random easy 0", "random easy 1", "random easy 2"]
+    .filter(card => @status(card) != "")
+    .map(card => (if card == @card { "> " } else { "  " }) + "{card}: {@status(card)}")
+  expect @game.play(["attic"])
+    == if rows.is_empty() { "You have no work on random cards." } else { rows.join("\n") }
 }
 
 fn Model.placed(self) -> List<Pin> { @positions[@card].last() else panic("there's always one") }
@@ -617,6 +645,6 @@ test "fold shows the drum and wheel that were named, and help lists the commands
         6  .  .  x  .  x    x  .  x  .  x
     """
   words = reply_to(["help"]).replace(",", "").words().list()
-  expect "strike muffle pull undo clear show fold hint answer tunes tune next random quit".words()
+  expect "strike muffle pull undo clear show fold hint answer tunes tune next random attic quit".words()
     .all(verb => words.has(verb))
 }
