@@ -45,6 +45,33 @@ pub fn Attempt.new(take puzzle: Puzzle) -> Attempt {
   Attempt { puzzle, wheels: Wheels.new(), past: [] }
 }
 
+// What's saved of an attempt. The puzzle isn't, so that a file can't bring its own card or budget.
+pub data Work { wheels: Wheels, past: List<Wheels>, help: Help, record: Win? }
+
+pub fn Attempt.work(self) -> Work {
+  Work { wheels: @wheels, past: @past, help: @help, record: @record }
+}
+
+// Returns none if the work breaks a rule of the game.
+pub fn Attempt.resume(take puzzle: Puzzle, work: Work) -> Attempt? {
+  claim if result is some(resumed) { resumed.puzzle == old puzzle and resumed.work() == work }
+
+  // Real work is never refused, and nothing of it is lost.
+  claim every real: Attempt {
+    if real.puzzle == old puzzle and real.work() == work { result == real }
+  }
+
+  Work { wheels, past, help, record } = work
+  if record is some(win) and not is_fair(win, puzzle, help) { return none }
+  if not work.allows(wheels, puzzle) { return none }
+  if not past.all(earlier => work.allows(earlier, puzzle)) { return none }
+  Attempt { puzzle, wheels, past, help, record }
+}
+
+fn Work.allows(self, wheels: Wheels, puzzle: Puzzle) -> Bool {
+  wheels.pins.size <= puzzle.budget and not sets_record(wheels, puzzle, @help, @record)
+}
+
 pub fn Attempt.is_won(self) -> Bool {
   claim result == every drum: Drum { agree_forever(@puzzle.card, @wheels, drum) }
 

@@ -1,8 +1,9 @@
 // A sitting at the organ: takes the player's commands, and gives back the lines to print.
+import bytes { Bytes }
 import random { Rng }
 import ./adviser { Adviser }
 import ./attempt {
-  Attempt, Refusal, are_emptied, are_placed, is_helped, is_move, is_scored, pins_needed,
+  Attempt, Refusal, Work, are_emptied, are_placed, is_helped, is_move, is_scored, pins_needed,
 }
 import ./board
 import ./card { agree_forever }
@@ -77,6 +78,27 @@ spec fn Game.work_on(self, source: Source) -> Attempt? {
 pub fn Game.new(seed: u64 = 0) -> Game {
   source = Source.tune(0)
   Game { source, attempt: Attempt.new(source.puzzle()), rng: random.new(seed) }
+}
+
+// What's kept between sittings. A card is saved by its source, so a tune's place in the book and
+// the card that a number gives must never change.
+pub type Saved { source: Source, work: Work, shelf: Map<Source, Work> }
+
+pub Saved is Bytes { is_saved = true }
+
+pub fn Game.saved(self) -> Saved {
+  var shelf = Map<Source, Work>()
+  for source, attempt in @shelf { shelf[source] = attempt.work() }
+  Saved { source: @source, work: @attempt.work(), shelf }
+}
+
+// Returns none if the saved game breaks a rule.
+pub fn Game.resume(saved: Saved, seed: u64 = 0) -> Game? {
+  if saved.shelf.has(saved.source) { return none }
+  var shelf = Map<Source, Attempt>()
+  for source, work in saved.shelf { shelf[source] = try Attempt.resume(source.puzzle(), work) }
+  attempt = try Attempt.resume(saved.source.puzzle(), saved.work)
+  Game { source: saved.source, attempt, shelf, rng: random.new(seed) }
 }
 
 pub fn Game.welcome(self) -> List<Text> { [introduction, ""] + @opening() }

@@ -394,6 +394,49 @@ test "the attic is in order of level, and then of number" {
     """
 }
 
+type Forgery =
+  | over_budget
+  | over_budget_by_undo
+  | record_that_loses
+  | record_over_budget
+  | record_with_forgotten_help
+  | win_without_record
+  | better_win_by_undo
+
+test "a saved game that breaks a rule is refused, on whichever card" {
+  var game = Game.new()
+  _ = game.play(["s b 4 1", "s s 12 3 9", each("tune 1", "tune 2")])
+  var saved = game.saved()
+  expect Game.resume(saved) is not none
+
+  two_pins = Wheels.of(tunes.book[0].pins)
+  four_pins = Wheels.of(two_pins.pins + [strike(:bass, 12, 1), strike(:bass, 12, 5)])
+  edit work = if saved.source == :tune(0) { saved.work } else { saved.shelf[:tune(0)] }
+  match each(Forgery.all) {
+    :over_budget => work.wheels = four_pins
+    :over_budget_by_undo => work.past[1] = four_pins
+    :record_that_loses => work.record = Win { wheels: work.past[1], help: :unaided }
+    :record_over_budget => {
+      work.help = :hints
+      work.record = Win { wheels: four_pins, help: :unaided }
+    }
+    :record_with_forgotten_help => {
+      work.wheels = Wheels.new()
+      work.record = Win { wheels: two_pins, help: :hints }
+    }
+    :win_without_record => work.record = none
+    :better_win_by_undo => work.past.push(two_pins)
+  }
+
+  expect Game.resume(saved) is none
+}
+
+test "a saved game can't have two lots of work on one card" {
+  var saved = Game.new().saved()
+  saved.shelf[saved.source] = saved.work
+  expect Game.resume(saved) is none
+}
+
 // With few cards, wheels and notches, generated steps often meet the same ones.
 type Small = Int where 0 <= it <= 2
 type Notches = List<Small> where 1 <= it.size <= 3
@@ -415,6 +458,7 @@ type Step =
   | list
   | fold
   | nonsense
+  | restart
 
 // A plain model of a sitting. For each card it keeps every position that an undo could reach, and
 // the last of them is what's on the wheels.
@@ -562,6 +606,15 @@ fn Model.turn_to(edit self, line: Str) {
   @expect_board(reply)
 }
 
+fn Model.restart(edit self) {
+  saved = bytes.try_decode<Saved>(bytes.encode(@game.saved())) else panic("it can't be read")
+  resumed = Game.resume(saved) else panic("it's refused")
+  expect resumed.welcome().join("\n") == introduction + "\n\n" + @game.play([@card])
+  @game = resumed
+  @drum = :bass
+  @last_hint = none
+}
+
 // A move is given just when its clue was the last one given on this card.
 fn Model.hint(edit self, about: Drum?) {
   reply = @game.play(["hint " + (about.map(drum => drum.name) else "")])
@@ -613,6 +666,7 @@ fn Model.take_step(edit self, step: Step) {
     }
     :list => @expect_lists()
     :fold => _ = @game.play(["fold snare 5"])
+    :restart => @restart()
     :nonsense => expect @game.play(["strike bass 4 1 5"]) == "Wheel 4 has notches 1 to 4."
   }
 

@@ -1,5 +1,6 @@
 // The machine: wheels, their pins, and what they play. Beats and notches count from 0 in the code,
 // and from 1 in all that the player reads and types.
+import bytes { Bytes }
 
 pub const smallest_wheel = 2
 pub const largest_wheel = 12
@@ -41,9 +42,12 @@ pub proof fn comes_round_once_a_turn(pin: Pin, drum: Drum, beat: Size) {
 
 pub type Wheels { pub readonly pins: List<Pin> }
   // A hole holds one pin.
+  // allow(slow-guard): there are only 231 holes, so a longer list in a file soon fails.
   claim every i in 0..@pins.size {
     every j in 0..i { @pins[i].hole != @pins[j].hole }
   }
+
+pub Wheels is Bytes
 
 pub fn Wheels.new() -> Wheels {
   claim result.pins.is_empty()
