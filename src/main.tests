@@ -1,5 +1,8 @@
 // These tests run the real main on a simulated machine.
-import server/scenarios { run_command }
+import server/scenarios {
+  HostProcess, becomes_true, check_all_or_nothing, main_host, read_file, read_file_bytes,
+  run_command, start_command, write_file,
+}
 
 test "it plays until quit, and reads no further" with scenarios {
   scenarios.run(main, autostart: false, () => {
@@ -24,5 +27,112 @@ test "every reply is printed whole and in order" with scenarios {
     var game = Game.new(), expected = game.welcome().join("\n") + "\n\n"
     for line in lines { expected.add(game.respond(line).join("\n") + "\n\n") }
     expect run_command("", input: lines.join("\n")).stdout == expected
+  })
+}
+
+fn on_a_machine(scene: fn()) { scenarios.run(main, autostart: false, scene) }
+
+// Plays these lines on the file `book`, and returns all that's printed.
+fn sitting(lines: [Str]) -> Text {
+  result = run_command("--save book", input: lines.join("\n"))
+  expect result.exit_code == 0 and result.stderr == ""
+  result.stdout
+}
+
+fn start_sitting() -> HostProcess {
+  process = start_command("--save book")
+  expect becomes_true(1m, () => process.stdout().contains("Pins: "))
+  process
+}
+
+fn type_line(process: HostProcess, line: Str) {
+  printed = process.stdout().size
+  process.type_text("{line}\n")
+  expect becomes_true(1m, () => process.stdout().size > printed)
+}
+
+fn expect_refusal(name: Str) {
+  result = run_command("--save {name}", input: "strike bass 4 1\n")
+  expect result.exit_code == 1 and result.stdout == "" and result.stderr.contains(name)
+}
+
+test "a missing file is made as a new game, but a missing folder isn't" with scenarios {
+  on_a_machine(() => {
+    process = start_sitting()
+    expect read_file_bytes("book") is not none
+    process.signal(:kill)
+    expect sitting(["undo"]) == run_command("", input: "undo").stdout
+    expect_refusal("nowhere/book")
+  })
+}
+
+test "a move that was answered outlasts a kill" with scenarios {
+  on_a_machine(() => {
+    process = start_sitting()
+    for line in ["tune 3", "s b 5 1"] { type_line(process, line) }
+    process.signal(:kill)
+    shown = sitting([])
+    expect shown.contains("== Tune 3:") and shown.contains("Pins: 1 of 4.")
+  })
+}
+
+test "whatever fails in a save, the file opens as the old game or the new" with scenarios {
+  on_a_machine(() => {
+    if each(false, true) { _ = sitting(["s s 6 3"]) }
+
+    // A run that changes nothing doesn't write. So it doesn't protect from a later power cut a move
+    // whose save was interrupted, and which was therefore never answered.
+    check_all_or_nothing(
+      "--save book",
+      input: "s b 4 1\n",
+      reads: ["--save book"],
+      second_run_lasts: false,
+    )
+  })
+}
+
+test "a file that isn't a whole saved game is refused, and left as it was" with scenarios {
+  on_a_machine(() => {
+    contents = each("eggs\nmilk\n", "")
+    write_file("shopping.txt", contents)
+    expect_refusal("shopping.txt")
+    expect read_file("shopping.txt") == contents
+  })
+}
+
+test "a file that can't be read isn't taken for a missing one" with scenarios {
+  on_a_machine(() => {
+    _ = sitting(["s b 4 1"])
+    main_host().edit_disk(disk => disk.denied = ["book"])
+    expect_refusal("book")
+    main_host().edit_disk(disk => disk.denied = [])
+    expect sitting([]).contains("Pins: 1 of 3.")
+  })
+}
+
+test "a save that fails is reported in place of the reply" with scenarios {
+  on_a_machine(() => {
+    process = start_sitting()
+    type_line(process, "s b 4 1")
+    printed = process.stdout()
+    main_host().edit_disk(disk => disk.free_bytes = 0)
+    process.type_text("s s 6 3\nhelp\n")
+    expect process.wait_for_exit(1m) == 1
+    expect process.stdout() == printed and process.stderr().contains("book")
+    expect sitting([]).contains("Pins: 1 of 3.")
+  })
+}
+
+test "with two runs on one file the last to save wins, and looking isn't saving" with scenarios {
+  on_a_machine(() => {
+    (first, second) = (start_sitting(), start_sitting())
+    type_line(first, "s b 4 1")
+    type_line(second, "tune 3")
+    for line in ["show", "tunes", "s b 4 1", "tune 1"] { type_line(first, line) }
+    expect sitting(["tunes"]).contains("== Tune 3:") and not sitting(["tunes"]).contains("started")
+
+    type_line(first, "s s 6 3")
+    type_line(second, "quit")
+    expect sitting([]).contains("The carousel turns!")
   })
 }
