@@ -136,3 +136,73 @@ test "with two runs on one file the last to save wins, and looking isn't saving"
     expect sitting([]).contains("The carousel turns!")
   })
 }
+
+test "the card, its pins and undo history, help and records all come back" with scenarios {
+  on_a_machine(() => {
+    _ = sitting([
+      "tune 3",
+      "strike bass 5 1",
+      "hint bass",
+      "fold snare 5",
+      "strike snare 2 2",
+      "muffle snare 5 1",
+      "tune 2",
+      "answer",
+      "tune 4",
+      "strike snare 12 3 8",
+      "strike snare 5 3",
+      "hint",
+    ])
+    shown = sitting([
+      "hint snare", "undo", "tunes", "strike bass 2 1", "muffle bass 3 3", "tune 2",
+      "strike bass 3 1", "strike bass 4 1", "strike snare 3 3", "tunes", "quit",
+    ])
+    expect shown.contains("Type help to see the commands.\n\n== Tune 4: The False Friend")
+    expect shown.contains("""
+      Pins: 3 of 4.
+      The bass has a steady pulse that you haven't used. Type hint for more.
+
+      Listen to the snare on beat 13.
+      Ask again for the move.
+      """)
+    expect shown.contains("""
+         2  Three Against Four       12 beats
+         3  The Missing Step         10 beats  restored with 3 pins, unaided
+      >  4  The False Friend         12 beats  started
+      """)
+    expect shown.contains("""
+      >  2  Three Against Four       12 beats  restored with 3 pins and the answer
+         3  The Missing Step         10 beats  restored with 3 pins, unaided
+         4  The False Friend         12 beats  restored with 4 pins and hints
+      """)
+  })
+}
+
+test "work on random cards comes back too" with scenarios {
+  on_a_machine(() => {
+    first = sitting([
+      "random hard 29", "m b 5 1", "m b 5 5", "s b 3 2", "s b 5 3", "s s 12 2", "s s 12 11",
+      "s c 12 1", "s c 12 10", "random easy 10", "s b 4 1", "random easy 9", "s b 4 1",
+      "random medium 5", "s b 4 1", "clear", "attic",
+    ])
+    expect first.trim_end().ends_with("""
+      for more.
+
+        random easy 9: started
+        random easy 10: started
+        random hard 29: restored with 8 pins, unaided
+      """)
+
+    second = sitting(["undo", "attic", "random hard 29", "clear", "attic"])
+    expect second.contains("""
+        random easy 9: started
+        random easy 10: started
+      > random medium 5: started
+        random hard 29: restored with 8 pins, unaided
+      """)
+    expect second.trim_end().ends_with("""
+        random medium 5: started
+      > random hard 29: restored with 8 pins, unaided
+      """)
+  })
+}

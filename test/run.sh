@@ -37,3 +37,23 @@ expect_text 'The carousel turns!'
 for level in easy medium hard; do seq -f "random $level %g" 1000; done | "$PROGRAM" > out
 [ "$(grep -c '^== A card from the attic' out)" = 3000 ]
 [ "$(awk 'length > 80' out | wc -l)" -eq 0 ]
+
+# Without --save, no file was made.
+[ "$(echo $(ls -A))" = 'out shown typed' ]
+
+# A long sitting comes back whole, and can be undone to its start.
+{
+  for number in $(seq 100); do printf 'random hard %s\ns b 4 1\n' "$number"; done
+  for _ in $(seq 100); do printf 's s 12 1 2 3 4 5 6 7 8 9 10 11\nclear\n'; done
+} | "$PROGRAM" --save book > out
+{ yes undo | head -n 202; echo attic; } | "$PROGRAM" --save book > out
+[ "$(grep -c 'nothing to undo' out)" = 1 ]
+[ "$(grep -c ': started$' out)" = 99 ]
+
+# Someone else's file is refused without being read whole. This one is sparse.
+truncate -s 64G film
+code=0
+"$PROGRAM" --save film < /dev/null 2> out || code=$?
+rm film
+[ "$code" = 1 ]
+expect_text "isn't a whole saved game"
