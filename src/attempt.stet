@@ -17,8 +17,8 @@ pub type Attempt {
 
   // The record is a real win, and an undo can't reach a better one.
   claim if @record is some(win) { is_fair(win, @puzzle, @help) }
-  claim not sets_record(@wheels, @puzzle, @help, @record)
-  claim every earlier in @past { not sets_record(earlier, @puzzle, @help, @record) }
+  claim is_counted(@wheels, @puzzle, @help, @record)
+  claim every earlier in @past { is_counted(earlier, @puzzle, @help, @record) }
 
 // Whether a player who has now had this much help could have made this win.
 fn is_fair(win: Win, puzzle: Puzzle, help: Help) -> Bool {
@@ -30,6 +30,11 @@ fn is_fair(win: Win, puzzle: Puzzle, help: Help) -> Bool {
 fn sets_record(wheels: Wheels, puzzle: Puzzle, help: Help, record: Win?) -> Bool {
   if record is some(best) and not Win { wheels, help }.beats(best) { return false }
   puzzle.card.is_played_by(wheels)
+}
+
+// The record takes account of this position. It needn't for empty wheels, which take no move.
+fn is_counted(wheels: Wheels, puzzle: Puzzle, help: Help, record: Win?) -> Bool {
+  wheels.pins.is_empty() or not sets_record(wheels, puzzle, help, record)
 }
 
 pub type Refusal = over_budget(needed: Int, Remedy) | empty_hole(Hole) | no_change | nothing_to_undo
@@ -69,7 +74,7 @@ pub fn Attempt.resume(take puzzle: Puzzle, work: Work) -> Attempt? {
 }
 
 fn Work.allows(self, wheels: Wheels, puzzle: Puzzle) -> Bool {
-  wheels.pins.size <= puzzle.budget and not sets_record(wheels, puzzle, @help, @record)
+  wheels.pins.size <= puzzle.budget and is_counted(wheels, puzzle, @help, @record)
 }
 
 pub fn Attempt.is_won(self) -> Bool {
@@ -112,7 +117,7 @@ pub spec fn is_scored(before: Attempt, after: Attempt) -> Bool {
 fn Attempt.move_to(edit self, take next: Wheels, pins_placed: Size = 0) {
   claim succeeds == (old next.pins.size <= @puzzle.budget and old next != old @wheels)
   claim if succeeds { @wheels == old next and is_move(old self, self) } else { self == old self }
-  claim is_scored(old self, self)
+  claim if succeeds { is_scored(old self, self) }
 
   excess = next.pins.size - @puzzle.budget
   if excess > 0 {
@@ -150,7 +155,11 @@ pub fn Attempt.place(edit self, pins: [Pin]) {
     are_placed(pins, before, @wheels) and @wheels.pins.size == needed
   }
 
-  claim if succeeds { is_move(old self, self) } else { self == old self }
+  claim if succeeds {
+    is_move(old self, self) and is_scored(old self, self)
+  } else {
+    self == old self
+  }
 
   // A move over the budget gets a remedy, which never asks for more pins than there are to pull.
   spec others = before.pins.filter(other => pins.all(pin => pin.hole != other.hole))
@@ -203,7 +212,11 @@ pub fn Attempt.pull(edit self, holes: [Hole]) {
   claim succeeds == (not holes.is_empty() and holes.all(hole => before.is_filled(hole)))
   claim if succeeds { are_emptied(holes, before, @wheels) }
   claim if succeeds { @wheels.pins.size == before.pins.size - holes.size }
-  claim if succeeds { is_move(old self, self) } else { self == old self }
+  claim if succeeds {
+    is_move(old self, self) and is_scored(old self, self)
+  } else {
+    self == old self
+  }
 
   var next = @wheels
   for at, hole in holes {
@@ -220,7 +233,11 @@ pub fn Attempt.pull(edit self, holes: [Hole]) {
 pub fn Attempt.clear(edit self) {
   claim @wheels.pins.is_empty()
   claim fails == (old @wheels).pins.is_empty()
-  claim if succeeds { is_move(old self, self) } else { self == old self }
+  claim if succeeds {
+    is_move(old self, self) and is_scored(old self, self)
+  } else {
+    self == old self
+  }
 
   @move_to(Wheels.new())
 }

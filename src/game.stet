@@ -86,7 +86,28 @@ pub type Saved { source: Source, work: Work, shelf: Map<Source, Work> }
 
 pub Saved is Bytes { is_saved = true }
 
+// It has the card that the player is on, and the work on just the cards that they've turned to.
+pub spec fn Saved.holds(self, game: Game) -> Bool {
+  @source == game.source and @work == game.attempt.work() and every source: Source {
+    if game.shelf.get(source) is some(attempt) {
+      @shelf.get(source) == attempt.work()
+    } else {
+      not @shelf.has(source)
+    }
+  }
+}
+
+// It's the other game just after turning to its card, but for the numbers of fresh random cards.
+pub spec fn Game.carries_on(self, other: Game) -> Bool {
+  @source == other.source
+    and @adviser == Adviser.new()
+    and not @is_over
+    and every source: Source { @work_on(source) == other.work_on(source) }
+}
+
 pub fn Game.saved(self) -> Saved {
+  claim result.holds(self)
+
   var shelf = Map<Source, Work>()
   for source, attempt in @shelf { shelf[source] = attempt.work() }
   Saved { source: @source, work: @attempt.work(), shelf }
@@ -94,9 +115,23 @@ pub fn Game.saved(self) -> Saved {
 
 // Returns none if the saved game breaks a rule.
 pub fn Game.resume(saved: Saved, seed: u64 = 0) -> Game? {
+  claim if result is some(resumed) { saved.holds(resumed) }
+
+  // A real game is never refused, and nothing of it is lost.
+  claim every real: Game {
+    if saved.holds(real) { result is some(resumed) and resumed.carries_on(real) }
+  }
+
   if saved.shelf.has(saved.source) { return none }
   var shelf = Map<Source, Attempt>()
-  for source, work in saved.shelf { shelf[source] = try Attempt.resume(source.puzzle(), work) }
+  for source, work in saved.shelf {
+    invariant every done, resumed in shelf {
+      resumed.puzzle == done.puzzle() and saved.shelf.get(done) == resumed.work()
+    }
+
+    shelf[source] = try Attempt.resume(source.puzzle(), work)
+  }
+
   attempt = try Attempt.resume(saved.source.puzzle(), saved.work)
   Game { source: saved.source, attempt, shelf, rng: random.new(seed) }
 }
@@ -151,7 +186,11 @@ fn Game.obey(edit self, order: Command) -> List<Text> {
   }
 
   // A move that wins is scored, and no command makes a record worse.
-  claim if order is :place(_) | :pull(_) | :undo | :clear { is_scored(before, @attempt) }
+  claim if order is :place(_) | :pull(_) | :clear {
+    if succeeds { is_scored(before, @attempt) }
+  }
+
+  claim if order is :undo { @attempt.record == before.record }
   claim if before.record is some(best) {
     @work_on(old @source)?.record is some(kept) and not best.beats(kept)
   }
@@ -230,7 +269,11 @@ fn Game.following(edit self) -> Source {
 
 fn Game.turn_to(edit self, source: Source) -> List<Text> {
   claim @source == source and @adviser.is_fresh()
-  claim if (old self).work_on(source) is none { @attempt.wheels.pins.is_empty() }
+  claim if source == old @source and not @is_over { @carries_on(old self) }
+  claim if (old self).work_on(source) is none {
+    @attempt.wheels.pins.is_empty() and @attempt.help == :unaided and @attempt.record is none
+  }
+
   claim every kept: Source {
     if (old self).work_on(kept) is some(work) { @work_on(kept) == work }
   }

@@ -33,6 +33,8 @@ fn decode(contents: [u8]) -> Saved? {
   bytes.try_decode<Saved>(body)
 }
 
+pub proof fn reads_back(saved: Saved) { claim decode(encode(saved)) == saved }
+
 // Someone else's file is refused by its start, since it may be too large to read whole.
 fn read_saved(file: io.File) -> Saved? {
   start = try file.read_exact(0, signature.size)
@@ -61,6 +63,8 @@ pub fn SaveFile.load(edit self, seed: u64) -> Game {
 
 // Writes only if the game has changed, so that just looking never overwrites another run's work.
 pub fn SaveFile.keep(edit self, game: Game) {
+  claim if @path is none { io.save never called }
+
   path = @path else return
   saved = game.saved()
   if @held == saved { return }
