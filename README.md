@@ -5,7 +5,7 @@ rebuild the rhythm from small wheels, with only a few pins to spend. There are t
 cards at three levels.
 
     stet build
-    tmp/main
+    tmp/main --save book
 
 ## How to play
 You have one wheel of each size from 2 to 12, and each turns one notch per beat. So a pin at notch 2
@@ -42,7 +42,23 @@ right. If that drum only drifts against the card in a later round, the board dra
 | `answer` | see a whole solution |
 | `tunes`, `tune 4`, `next` | choose a tune |
 | `random easy`, `random hard 7` | play a random card. The same number gives the same card |
+| `attic` | list your work on random cards |
 | `show`, `help`, `quit` | draw the board, list the commands, or leave |
+
+Each card remembers the most help that you've had on it: none, hints, or the answer. Its record is
+your best win, where less help is better, and then fewer pins. `tunes` and `attic` show the records.
+
+## Saving
+`--save FILE` keeps the card that you're on, and each card's pins, undo history, help and record.
+Without it, no file is read or written. A missing file is made, but a missing folder isn't.
+
+Each change is saved before its reply is printed, so you can kill the program at any moment. That
+may leave a hidden temporary file beside yours, which does no harm. With two runs on one file, the
+last to save wins: its whole game replaces the other's.
+
+If the file can't be read, isn't a whole saved game or breaks a rule, or if a save fails, the
+program says so on standard error and exits with 1. A refused file is left as it was. The file is
+binary, with a checksum, and isn't for editing.
 
 ## What's proved
 Unless a line says otherwise, these hold for every call that returns. The proofs stop at the printed
@@ -69,6 +85,21 @@ text: they're about the pins, beats and hints that it's made from.
 - A line that's refused or isn't understood changes nothing.
 - No other command changes the pins or the undo history of a card, and work is kept with the card
   that it was done on.
+
+**Help and records**
+- `answer` counts as help, and so does a hint about a card or a drum that's wrong. No other command
+  changes a card's help, and none lowers it.
+- Placing or pulling pins sets the record just when it wins, and is the card's first win or a better
+  one. The record then has those pins, and the help so far. Nothing else changes a record, so it
+  never gets worse.
+- A record's pins play its card, within the budget.
+
+**Saving**
+- The bytes that are written for a game read back as they were. They're never refused, and give the
+  same card, the same work on every card and fresh hints, just as turning to that card would.
+- Whatever a file holds, a game that opens from it is within every budget, even after an undo, and
+  its records' pins play their cards. Nothing shows who made a well-formed file.
+- Nothing is written unless the file was accepted or is missing.
 
 **The board**
 - The round that's chosen for drawing holds the followed drum's first wrong beat, so there's a wrong
@@ -99,12 +130,16 @@ text: they're about the pins, beats and hints that it's made from.
 - All that's printed. Tests read the board, the folds and the words of each hint back against a
   plain model, on generated positions of the ten tunes. They type `show` after a hint that names a
   beat and look for its mark, and they take the printed advice on a move over the budget. The news
-  of a win, `answer` and the list of tunes are tried on examples.
+  of a win, `answer` and the layout of the list of tunes are tried on examples.
+- The records in `tunes` and `attic`, the attic's order and "That beats your best". Generated
+  sessions, with restarts from the saved game, compare these with a plain model.
+- That each change reaches the disk before its reply, that no file is touched without `--save`, and
+  that a damaged file is refused. Simulations try a kill, a power cut and a failing disk at each
+  step of a save, and two runs on one file.
 - Which card a command turns to, which drum you're working on, which hint is remembered, and that
   every win is announced. Generated sessions compare these with a plain model, except for `next` and
   an unnumbered `random`, which have examples.
-- That a hint says "You need no hint" or "already matches", and `tunes` says "restored", only when
-  it's so.
+- That a hint says "You need no hint" or "already matches" only when it's so.
 - Which pin to give up when the budget is spent, among those that the rules above allow.
 - That composing a random card comes to an end, gives a card that suits its level, and gives the
   same card for a number as earlier versions did. The proofs about commands assume that it ends.
