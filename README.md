@@ -89,9 +89,9 @@ text: they're about the pins, beats and hints that it's made from.
 **Help and records**
 - `answer` counts as help, and so does a hint about a card or a drum that's wrong. No other command
   changes a card's help, and none lowers it.
-- Placing or pulling pins sets the record just when it wins, and is the card's first win or a better
-  one. The record then has those pins, and the help so far. Nothing else changes a record, so it
-  never gets worse.
+- Putting pins in or taking them out sets the record just when it wins, and is the card's first win
+  or a better one. The record then has those pins, and the help so far. Neither `undo` nor any other
+  command changes a record, so it never gets worse.
 - A record's pins play its card, within the budget.
 
 **Saving**
@@ -99,7 +99,8 @@ text: they're about the pins, beats and hints that it's made from.
   same card, the same work on every card and fresh hints, just as turning to that card would.
 - Whatever a file holds, a game that opens from it is within every budget, even after an undo, and
   its records' pins play their cards. Nothing shows who made a well-formed file.
-- Nothing is written unless the file was accepted or is missing.
+- Nothing is written before the file has been looked at, or after it's refused. That an unreadable
+  file is refused, and isn't taken for a missing one, is only tested.
 
 **The board**
 - The round that's chosen for drawing holds the followed drum's first wrong beat, so there's a wrong
