@@ -1,7 +1,13 @@
 # Notes
 
 ## Open questions about the spec
-None.
+- **Does `fill` count as help?** Its ticket doesn't say. It hands over the answer's pins, so to keep
+  rule 16 an accepted `fill` counts as the answer, even for the win that it makes itself. That's so
+  too on a drum that the card never plays, where it only takes pins out.
+- **What if `fill` doesn't fit the budget?** The other drums may hold too many pins, and the ticket
+  names no such refusal. To keep rules 4 and 18 it's refused, in the usual words: "That makes 4
+  pins, and you have only 3. Pull 1 other pin first." The other pins are the other drums', since
+  pulling this drum's makes no room. Should the refusal spell that out?
 
 ## Rules that must always hold
 1. A muffled drum is silent on that beat, however many pins strike it. Otherwise it sounds just
@@ -13,6 +19,7 @@ None.
 6. If I keep following the hints, I win, whatever mess I start from.
 7. A command that's refused changes nothing.
 8. A move within the budget is accepted if it changes something, and changes only what I named.
+   The exception is `fill` on a drum that already matches the card, which is refused.
 9. The board never lies: it never says that beats match when they don't. If my wheels are wrong, it
    shows a wrong beat.
 10. A hint spoils a drum that I've got right only as a last resort: I'm out of pins, and every pin
@@ -30,6 +37,9 @@ None.
 16. A record is a win that I made on that card, with the help that I'd had by then. It never gets
     worse.
 17. A file that's refused is left as it was, and no file can put me over a budget, even by `undo`.
+18. Once `fill` is accepted, that drum plays the card on every beat, however long the organ runs,
+    and no other drum's pins have changed.
+19. One `undo` brings back exactly the pins that I had before the `fill`.
 
 ## Other rules that a player would notice
 - A notch has one hole for each drum. A pin put in a full hole replaces the one that's there, even
@@ -41,11 +51,12 @@ None.
 - A command with several notches is one move: it happens whole or not at all, and one undo takes it
   back. A move that would change nothing is refused.
 - A move over the budget is told to name fewer notches if it names more different ones than the
-  whole budget. Otherwise it's told how many pins to pull from holes that it doesn't name.
-- The hints and the board follow one drum: the one last pinned, pulled or asked about, or the bass
-  after turning to a card. While that's right, they follow the first wrong one of bass, snare and
-  cymbal. A refused move, `undo`, `clear`, `fold` and asking about a drum that's right don't count
-  as working on a drum.
+  whole budget. Otherwise it's told how many pins to pull from holes that it doesn't name. For
+  `fill` it's always the latter, and those are the other drums' holes.
+- The hints and the board follow one drum: the one last pinned, pulled, filled or asked about, or
+  the bass after turning to a card. While that's right, they follow the first wrong one of bass,
+  snare and cymbal. A refused move, `undo`, `clear`, `fold` and asking about a drum that's right
+  don't count as working on a drum.
 - The board draws all its drums for the round that holds the followed drum's first wrong beat. A won
   card shows its first round, as `fold` always does. `hint` draws no board.
 - Above a later round, the board says that the earlier beats match if they do on every drum.
@@ -59,8 +70,9 @@ None.
   starts its hints afresh, from the bass.
 - Hints and `answer` cost no pins, but count as help toward a record. `answer` counts even on a card
   that's won. Every tune is open from the start.
-- A `pull` that wins can set a record. An `undo` never does, since that win was counted when it was
-  first made.
+- A `fill` counts as the answer even after it's undone. One that's refused counts as no help.
+- A `pull` or a `fill` that wins can set a record. An `undo` never does, since that win was counted
+  when it was first made.
 - Without `--save`, work on each card is kept until the program ends.
 - The file is written only when something that it holds has changed. So opening it, looking around
   and `quit` never overwrite another run's save, and a read-only file fails at the first change.
