@@ -1,3 +1,5 @@
+import codec
+
 // It has every part of a saved game in it.
 fn sample() -> Saved {
   var game = Game.new()
@@ -35,4 +37,28 @@ test "a forged file with a good checksum can't go over a budget" {
       }
     }
   }
+}
+
+// The program wrote this before it had `fill`.
+const old_file = """
+  YmFuZC1vcmdhbiBnYW1lCnU4S+ODFzL4iaLrwoB1wEh/CYT8ATN3i5tn/OCB+NehAo3lm+qD60CCWPz6AMCm5ATA+4rA
+  eHGhAfjXYGTB0mwAhPwBM3eLm2f8gjN3i5uB+NeiAo3lm+qD60CCWPz6AMCm5ATA+4qD60CCWPz6AsCyJQbA+4rAdnyB
+  +NeiAo3lm+qD60CCWPz6AMCm5ATA+4qD60CCWPz6AsCyJQbA+4rAdnyiAfjXYKECjeWb6oPrQIJY/PoAwKbkBMD7isHS
+  bAGE/AEzd4ubZ/yCM3eLm4H416MCjeWb6oPrQIJY/PoAwKbkA8D7ioPrQIJY/PoAwKbkBMD7ioPrQIJY/PoCwLIlA8D7
+  isBfnYH416MCjeWb6oPrQIJY/PoAwKbkA8D7ioPrQIJY/PoAwKbkBMD7ioPrQIJY/PoCwLIlA8D7isBfnaMB+NdgoQKN
+  5Zvqg+tAglj8+gDApuQDwPuKogKN5Zvqg+tAglj8+gDApuQDwPuKg+tAglj8+gDApuQEwPuK
+  """
+
+test "a file from an earlier version opens, with its pins, undo history, help and records" {
+  var played = Game.new()
+  for line in [
+    "hint", "s b 4 1", "s s 6 3", "tune 2", "answer", "s b 3 1", "s b 4 1", "s s 3 3",
+    "random easy 9", "s b 4 1",
+  ] {
+    _ = played.respond(line)
+  }
+
+  contents = codec.from_base64(old_file.replace("\n", "")) else panic("it isn't base64")
+  saved = decode(contents) else panic("it can't be read")
+  expect Game.resume(saved)?.saved() == played.saved()
 }
