@@ -37,7 +37,12 @@ fn is_counted(wheels: Wheels, puzzle: Puzzle, help: Help, record: Win?) -> Bool 
   wheels.pins.is_empty() or not sets_record(wheels, puzzle, help, record)
 }
 
-pub type Refusal = over_budget(needed: Int, Remedy) | empty_hole(Hole) | no_change | nothing_to_undo
+pub type Refusal =
+  | over_budget(needed: Int, Remedy)
+  | empty_hole(Hole)
+  | already_matches(Drum)
+  | no_change
+  | nothing_to_undo
 
 // What to do about a move that's over the budget.
 pub type Remedy =
@@ -98,25 +103,35 @@ pub fn Attempt.note_help(edit self, help: Help) {
   if Int(help) > Int(@help) { @help = help }
 }
 
-// One move was made on the same puzzle, and it's the next that an undo will take back.
-pub spec fn is_move(before: Attempt, after: Attempt) -> Bool {
+// One move was made on the same puzzle, and it's the next that an undo will take back. `help` is
+// what the move itself counts as.
+pub spec fn is_helped_move(help: Help, before: Attempt, after: Attempt) -> Bool {
   after.puzzle == before.puzzle
     and after.past == before.past + [before.wheels]
-    and after.help == before.help
+    and Int(after.help) == max(Int(before.help), Int(help))
+}
+
+pub spec fn is_move(before: Attempt, after: Attempt) -> Bool {
+  is_helped_move(:unaided, before, after)
 }
 
 // If the move won, and that's the first win or a better one, it's the record. Otherwise the old
 // record stands.
 pub spec fn is_scored(before: Attempt, after: Attempt) -> Bool {
-  win = Win { wheels: after.wheels, help: before.help }
+  win = Win { wheels: after.wheels, help: after.help }
   is_best = if before.record is some(best) { win.beats(best) } else { true }
   if after.is_won() and is_best { after.record == win } else { after.record == before.record }
 }
 
 // Every move goes through here, so that it's held to the budget, is scored and can be undone.
-fn Attempt.move_to(edit self, take next: Wheels, pins_placed: Size = 0) {
+fn Attempt.move_to(edit self, take next: Wheels, pins_placed: Size = 0, help: Help = :unaided) {
   claim succeeds == (old next.pins.size <= @puzzle.budget and old next != old @wheels)
-  claim if succeeds { @wheels == old next and is_move(old self, self) } else { self == old self }
+  claim if succeeds {
+    @wheels == old next and is_helped_move(help, old self, self)
+  } else {
+    self == old self
+  }
+
   claim if succeeds { is_scored(old self, self) }
 
   excess = next.pins.size - @puzzle.budget
@@ -126,6 +141,7 @@ fn Attempt.move_to(edit self, take next: Wheels, pins_placed: Size = 0) {
   }
 
   if next == @wheels { fail Refusal.no_change }
+  @note_help(help)
   @past.push(replace(edit @wheels, next))
   if sets_record(@wheels, @puzzle, @help, @record) {
     @record = Win { wheels: @wheels, help: @help }
@@ -228,6 +244,12 @@ pub fn Attempt.pull(edit self, holes: [Hole]) {
   }
 
   @move_to(next)
+}
+
+// Swaps this drum's pins for the known solution's.
+pub fn Attempt.fill(edit self, drum: Drum) {
+  if @puzzle.card.first_slip(@wheels, drum) is none { fail Refusal.already_matches(drum) }
+  @move_to(@wheels.with_drum_from(@puzzle.known, drum), help: :answer)
 }
 
 pub fn Attempt.clear(edit self) {

@@ -47,3 +47,28 @@ test "undo takes back whole moves, and skips those that changed nothing" {
 
   expect attempt.undo() fails :nothing_to_undo
 }
+
+test "fill swaps one drum's pins, even with the budget spent, and one undo swaps them back" {
+  var attempt = small_attempt()
+  pins: List<Pin> = [muffle(:snare, 2, 2), strike(:bass, 4, 1), strike(:snare, 3, 1)]
+  attempt.place(pins)
+  attempt.fill(:snare)
+  expect attempt.wheels.pins == [strike(:bass, 4, 1), strike(:snare, 2, 2), muffle(:snare, 5, 1)]
+  attempt.undo()
+  expect attempt.wheels.pins == pins and attempt.help == :answer
+}
+
+test "a fill that wins is a win with the answer" {
+  var attempt = small_attempt()
+  attempt.fill(:snare)
+  expect attempt.record == Win { wheels: attempt.puzzle.known, help: :answer }
+}
+
+test "a fill that isn't needed or doesn't fit changes nothing, not even the help" {
+  var attempt = small_attempt()
+  attempt.place([strike(:bass, 4, 1), strike(:bass, 4, 2), strike(:snare, 3, 1)])
+  before = attempt.work()
+  expect attempt.fill(:cymbal) fails :already_matches(:cymbal)
+  expect attempt.fill(:snare) fails :over_budget(4, :pull_others(1))
+  expect attempt.work() == before
+}

@@ -250,6 +250,7 @@ fn Game.explain(self, refusal: Refusal) -> Text {
     }
     :empty_hole(hole) =>
       "There's no {hole.drum.name} pin at notch {hole.notch + 1} of wheel {hole.size}."
+    :already_matches(drum) => "The {drum.name} already matches the card."
     :no_change => "The wheels are already that way."
     :nothing_to_undo => "There's nothing to undo."
   }

@@ -105,6 +105,13 @@ pub fn Wheels.without(self, hole: Hole) -> Wheels {
   rest
 }
 
+// These wheels as they would be with the donor's pins for this drum, in place of their own.
+pub fn Wheels.with_drum_from(self, donor: Wheels, drum: Drum) -> Wheels {
+  kept = @pins.filter(pin => pin.hole.drum != drum)
+  given = donor.pins.filter(pin => pin.hole.drum == drum)
+  Wheels { pins: kept + given }
+}
+
 // Returns a pin that does this to the drum on this beat.
 pub fn Wheels.acting(self, action: Action, drum: Drum, beat: Size) -> Pin? {
   @pins.first_where(pin => pin.action == action and pin.meets(drum, beat))
