@@ -14,6 +14,7 @@ pub type Command =
   | fold(Drum, WheelSize)
   | hint(Drum?)
   | answer
+  | fill(Drum)
   | list_tunes
   | open_tune(TuneIndex)
   | compose(Level, number: Int?)
@@ -114,6 +115,8 @@ pub fn parse(line: Str) -> Command {
     ["hint" | "h"] => :hint(none)
     ["hint" | "h", drum] => :hint(parse_drum(drum))
     ["answer"] => :answer
+    ["fill", drum] => :fill(parse_drum(drum))
+    ["fill", ..] => fail Mistake { message: "Name one drum, as in: fill bass" }
     ["tunes"] => :list_tunes
     ["tune", ..] => :open_tune(parse_tune(words[1..]))
     ["random", ..] => parse_random(words[1..])

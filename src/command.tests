@@ -6,6 +6,7 @@ test "short forms, capitals, extra space and several notches" {
   expect parse("p s 2 2") == :pull([strike(:snare, 2, 2).hole])
   expect parse("tune 10") == :open_tune(9)
   expect parse("f sn 5") == :fold(:snare, 5)
+  expect parse("FILL C") == :fill(:cymbal)
   expect parse("random") == :compose(:medium, none)
   expect parse("random Hard 7") == :compose(:hard, 7)
   expect parse("") == :show
@@ -30,6 +31,13 @@ test "each mistake says what would be right" {
     == "Choose easy, medium or hard, and a number if you like: random hard 7"
   expect complaint(each("dance", "undo 2"))
     == "I don't understand that. Type help to see the commands."
+}
+
+test "fill takes just one drum, and f still means fold" {
+  expect complaint(each("fill", "fill bass snare", "fill tuba 4"))
+    == "Name one drum, as in: fill bass"
+  expect complaint("fill tuba") == "The drums are bass, snare and cymbal."
+  expect complaint("f bass") == "Name a drum and a wheel, as in: fold bass 4"
 }
 
 test "the lines that are suggested for a pin place and pull that pin" (pin: Pin) {

@@ -34,6 +34,7 @@ const help = """
   fold DRUM WHEEL             wrap the card around a wheel, to look for columns
   hint, hint DRUM             get a clue, and ask again for the move
   answer                      give away a solution
+  fill DRUM                   put in the answer's pins for one drum
   tunes, tune N, next         list the tunes, or turn to another
   random LEVEL [NUMBER]       make up an easy, medium or hard card
   attic                       list your work on random cards
@@ -214,6 +215,10 @@ fn Game.obey(edit self, order: Command) -> List<Text> {
     :pull(holes) => {
       @attempt.pull(holes)
       if holes.last() is some(hole) { @adviser.listen_to(hole.drum) }
+    }
+    :fill(drum) => {
+      @attempt.fill(drum)
+      @adviser.listen_to(drum)
     }
     :undo => @attempt.undo()
     :clear => @attempt.clear()

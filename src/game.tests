@@ -394,6 +394,71 @@ test "the attic is in order of level, and then of number" {
     """
 }
 
+test "fill replies as any move does, and is refused once the drum is right" {
+  var game = Game.new()
+  expect game.play(["tune 3", "fill snare"]) == """
+    beat             1  2  3  4  5  6  7  8  9  10
+    bass   card      x  .  .  .  .  x  .  .  .  .
+           yours     .  .  .  .  .  .  .  .  .  .
+
+    snare  card      .  x  .  x  .  .  .  x  .  x
+           yours     .  x  .  x  .  o  .  x  .  x
+           wheel 2   -  s  -  s  -  s  -  s  -  s
+           wheel 5   m  -  -  -  -  m  -  -  -  -
+
+    Pins: 2 of 4.
+    The bass has a steady pulse that you haven't used. Type hint for more.
+    """
+  expect game.play(["fill snare"]) == "The snare already matches the card."
+  expect game.play(["help"])
+    .contains("a solution\nfill DRUM                   put in the answer's pins for one drum\n")
+}
+
+test "fill leaves the other drums alone, and one undo takes it back" {
+  var game = Game.new()
+  before = game.play(["tune 5", "strike bass 3 1", "strike snare 4 2", "muffle snare 3 2"])
+  expect game.play(["fill snare"]) == reply_to(["tune 5", "s b 3 1", "s s 3 2 3", "m s 8 8"])
+  expect game.play(["undo"]) == before
+}
+
+test "fill spares a drum that's right with other pins, and empties one that the card never plays" {
+  var game = Game.new()
+  before = game.play(["strike snare 12 3 9"])
+  expect game.play(["fill snare"]) == "The snare already matches the card."
+  expect game.play(["fill cymbal"]) == "The cymbal already matches the card."
+  expect game.play(["strike cymbal 2 1", "fill cymbal"]) == before
+}
+
+test "fill mends a drum that only drifts in a later round" {
+  expect reply_to(["tune 4", "strike snare 5 3", "fill snare"])
+    == reply_to(["tune 4", "strike snare 12 3 8"])
+}
+
+test "fill counts as working on its drum, unless it's refused" {
+  expect reply_to(["tune 6", "strike snare 2 2", "FILL C"]).contains("The bass has a")
+  expect reply_to(["tune 6", "strike snare 2 2", "FILL C", "undo"]).contains("The cymbal has a")
+  expect reply_to(["tune 4", "strike snare 5 3", "fill cymbal", "show"]).contains(snare_drifts)
+}
+
+test "a fill over the budget is told how many of the other drums' pins to pull" {
+  var game = Game.new()
+  expect game.play(["tune 4", "strike bass 12 1 5 7 11", "fill snare"])
+    == "That makes 6 pins, and you have only 4. Pull 2 other pins first."
+  expect game.play(["pull bass 12 1", "strike snare 5 3", "fill snare"])
+    == "That makes 5 pins, and you have only 4. Pull 1 other pin first."
+  expect game.play(["pull bass 12 5", "fill snare"]).contains("Pins: 4 of 4.")
+}
+
+test "a fill that's accepted counts as the answer, and spoils no record" {
+  expect reply_to(["s b 4 1", "fill snare"]) == reply_to(["s b 4 1", "s s 6 3"])
+  expect status_after(["s b 4 1", "fill snare"]) == "restored with 2 pins and the answer"
+  expect status_after(["fill bass", "undo", "s b 4 1", "s s 6 3"])
+    == "restored with 2 pins and the answer"
+  expect status_after(["s b 4 1", "fill bass", "s s 6 3"]) == "restored with 2 pins, unaided"
+  expect status_after(["s b 4 1", "s s 12 3 9", "undo", "fill snare"])
+    == "restored with 3 pins, unaided"
+}
+
 type Forgery =
   | over_budget
   | over_budget_by_undo
@@ -455,6 +520,7 @@ type Step =
   | hint(Drum?)
   | hint_twice
   | answer
+  | fill(Drum)
   | list
   | fold
   | nonsense
@@ -585,6 +651,28 @@ fn Model.pull(edit self, holes: [Hole]) {
   }
 }
 
+fn Model.fill(edit self, drum: Drum) {
+  var next = @placed()
+  next.retain(pin => pin.hole.drum != drum)
+  for pin in @solution() {
+    if pin.hole.drum == drum { next.push(pin) }
+  }
+
+  line = "fill {drum.name}"
+  budget = @game.attempt.puzzle.budget
+  if not @is_wrong(drum) {
+    expect @game.play([line]) == "The {drum.name} already matches the card."
+  } else if next.size > budget {
+    expect @game.play([line]).starts_with(
+      "That makes {next.size} pins, and you have only {budget}. Pull {next.size - budget} other pin"
+    )
+  } else {
+    @answered.add(@card)
+    @move(line, next, drum)
+    expect not @is_wrong(drum)
+  }
+}
+
 fn Model.undo(edit self) {
   reply = @game.play(["undo"])
   if @positions[@card].size == 1 {
@@ -664,6 +752,7 @@ fn Model.take_step(edit self, step: Step) {
       _ = @game.play(["answer"])
       @answered.add(@card)
     }
+    :fill(drum) => @fill(drum)
     :list => @expect_lists()
     :fold => _ = @game.play(["fold snare 5"])
     :restart => @restart()

@@ -206,3 +206,18 @@ test "work on random cards comes back too" with scenarios {
       """)
   })
 }
+
+test "a fill can be undone in the next sitting, and still counts as the answer" with scenarios {
+  on_a_machine(() => {
+    var game = Game.new()
+    _ = game.respond("random easy 9")
+    unfilled = game.respond("strike bass 4 1").join("\n")
+
+    _ = sitting(["random easy 9", "strike bass 4 1", "fill bass"])
+    shown = sitting(["undo"])
+    expect shown.contains("Pins: 2 of 6.\nThe snare has") and shown.trim_end().ends_with(unfilled)
+
+    _ = sitting(["tune 1", "fill bass"])
+    expect sitting(["undo", "s b 4 1", "s s 6 3", "tunes"]).contains("with 2 pins and the answer")
+  })
+}
