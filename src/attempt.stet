@@ -228,6 +228,12 @@ pub fn Attempt.pull(edit self, holes: [Hole]) {
   claim succeeds == (not holes.is_empty() and holes.all(hole => before.is_filled(hole)))
   claim if succeeds { are_emptied(holes, before, @wheels) }
   claim if succeeds { @wheels.pins.size == before.pins.size - holes.size }
+  claim every drum: Drum {
+    if succeeds and holes.all(hole => hole.drum != drum) {
+      @wheels.pins_besides(drum) == before.pins_besides(drum) - holes.size
+    }
+  }
+
   claim if succeeds {
     is_move(old self, self) and is_scored(old self, self)
   } else {
@@ -239,6 +245,11 @@ pub fn Attempt.pull(edit self, holes: [Hole]) {
     invariant are_emptied(holes[..at], before, next)
     invariant next.pins.size == before.pins.size - at
     invariant holes[..at].all(done => before.is_filled(done))
+    invariant every drum: Drum {
+      if holes.all(named => named.drum != drum) {
+        next.pins_besides(drum) == before.pins_besides(drum) - at
+      }
+    }
 
     if not next.pull(hole) { fail Refusal.empty_hole(hole) }
   }
@@ -246,10 +257,58 @@ pub fn Attempt.pull(edit self, holes: [Hole]) {
   @move_to(next)
 }
 
+// How many pins the wheels would carry with this drum filled in.
+pub spec fn Attempt.pins_to_fill(self, drum: Drum) -> Int {
+  @wheels.pins_besides(drum) + @puzzle.known.pins.count(pin => pin.hole.drum == drum)
+}
+
+pub spec fn Attempt.can_fill(self, drum: Drum) -> Bool {
+  not agree_forever(@puzzle.card, @wheels, drum) and @pins_to_fill(drum) <= @puzzle.budget
+}
+
+// One move, which counts as the answer, gave this drum just the known solution's pins. The other
+// drums have the pins that they had.
+pub spec fn is_fill(drum: Drum, before: Attempt, after: Attempt) -> Bool {
+  is_helped_move(:answer, before, after) and every pin: Pin {
+    source = if pin.hole.drum == drum { before.puzzle.known } else { before.wheels }
+    after.wheels.pins.has(pin) == source.pins.has(pin)
+  }
+}
+
 // Swaps this drum's pins for the known solution's.
 pub fn Attempt.fill(edit self, drum: Drum) {
+  spec before = old self
+  claim succeeds == before.can_fill(drum)
+  claim if succeeds {
+    is_fill(drum, before, self) and is_scored(before, self)
+  } else {
+    self == before
+  }
+
+  // The drum is never left wrong, and no record can hide that it was filled in.
+  claim if succeeds { agree_forever(before.puzzle.card, @wheels, drum) }
+  claim @record == before.record or @record?.help == :answer
+
+  // A fill over the budget is told to pull pins, and never more than the other drums have.
+  spec needed = before.pins_to_fill(drum)
+  claim if agree_forever(before.puzzle.card, before.wheels, drum) {
+    fails :already_matches(named) and named == drum
+  } else if needed > @puzzle.budget {
+    fails :over_budget(total, :pull_others(count))
+      and total == needed
+      and count == needed - @puzzle.budget
+      and count <= before.wheels.pins_besides(drum)
+  }
+
   if @puzzle.card.first_slip(@wheels, drum) is none { fail Refusal.already_matches(drum) }
-  @move_to(@wheels.with_drum_from(@puzzle.known, drum), help: :answer)
+  next = @wheels.with_drum_from(@puzzle.known, drum)
+
+  // The drum was wrong and will be right, so this is a change.
+  prove agree_forever(@puzzle.card, next, drum)
+  prove next != @wheels
+  prove next.pins.size == needed
+
+  @move_to(next, help: :answer)
 }
 
 pub fn Attempt.clear(edit self) {

@@ -3,7 +3,8 @@ import bytes { Bytes }
 import random { Rng }
 import ./adviser { Adviser }
 import ./attempt {
-  Attempt, Refusal, Work, are_emptied, are_placed, is_helped, is_move, is_scored, pins_needed,
+  Attempt, Refusal, Work, are_emptied, are_placed, is_fill, is_helped, is_move, is_scored,
+  pins_needed,
 }
 import ./board
 import ./card { agree_forever }
@@ -164,6 +165,7 @@ fn Game.obey(edit self, order: Command) -> List<Text> {
     :place(pins) => pins_needed(before.wheels, pins) <= before.puzzle.budget
       and pins.any(pin => not before.wheels.pins.has(pin))
     :pull(holes) => not holes.is_empty() and holes.all(hole => before.wheels.is_filled(hole))
+    :fill(drum) => before.can_fill(drum)
     :undo => before.can_undo()
     :clear => not before.wheels.pins.is_empty()
     else => true
@@ -176,6 +178,8 @@ fn Game.obey(edit self, order: Command) -> List<Text> {
       :place(pins) => is_move(before, @attempt) and are_placed(pins, before.wheels, @attempt.wheels)
       :pull(holes) =>
         is_move(before, @attempt) and are_emptied(holes, before.wheels, @attempt.wheels)
+      :fill(drum) =>
+        is_fill(drum, before, @attempt) and agree_forever(before.puzzle.card, @attempt.wheels, drum)
       :undo => is_move(@attempt, before)
       :clear => is_move(before, @attempt) and @attempt.wheels.pins.is_empty()
       :answer => is_helped(:answer, before, @attempt)
@@ -187,7 +191,7 @@ fn Game.obey(edit self, order: Command) -> List<Text> {
   }
 
   // A move that wins is scored, and no command makes a record worse.
-  claim if order is :place(_) | :pull(_) | :clear {
+  claim if order is :place(_) | :pull(_) | :fill(_) | :clear {
     if succeeds { is_scored(before, @attempt) }
   }
 

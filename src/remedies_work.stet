@@ -1,7 +1,7 @@
 // The proof that the advice on a move over the budget works. The game never calls this code: it
 // plays the part of a player who's refused, pulls some pins and tries again.
-import ./attempt { Attempt, Remedy, pins_needed }
-import ./wheels { Hole, Pin }
+import ./attempt { Attempt, Refusal, Remedy, pins_needed }
+import ./wheels { Drum, Hole, Pin, sound_alike }
 
 // Returns whether the second try went as the remedy said that it would. The player may choose any
 // number of pins, from any holes that the move doesn't name.
@@ -46,4 +46,26 @@ fn is_accepted(edit attempt: Attempt, move: [Pin]) -> Bool {
 
   attempt.place(move) catch _ { return false }
   true
+}
+
+// The same for a fill, where the player may choose any of the other drums' pins.
+pub fn by_pulling_to_fill(edit attempt: Attempt, drum: Drum, chosen: [Hole]) -> Bool {
+  proved require chosen.all_distinct(hole => hole)
+  proved require every hole in chosen { attempt.wheels.is_filled(hole) and hole.drum != drum }
+  claim succeeds and result
+
+  some(:over_budget(_, remedy)) = refusal_to_fill(edit attempt, drum) else return true
+  spec before = attempt.wheels
+  if not chosen.is_empty() { attempt.pull(chosen) }
+
+  // The drum plays as it did, so it still needs filling.
+  proof sound_alike(before, attempt.wheels, drum)
+
+  (refusal_to_fill(edit attempt, drum) is none)
+    == (remedy is :pull_others(count) and chosen.size >= count)
+}
+
+fn refusal_to_fill(edit attempt: Attempt, drum: Drum) -> Refusal? {
+  attempt.fill(drum) catch refusal { return refusal }
+  none
 }

@@ -64,6 +64,11 @@ pub fn Wheels.of(pins: [Pin]) -> Wheels {
 
 pub fn Wheels.is_filled(self, hole: Hole) -> Bool { @pins.any(pin => pin.hole == hole) }
 
+// How many pins the other drums have.
+pub spec fn Wheels.pins_besides(self, drum: Drum) -> Int {
+  @pins.count(pin => pin.hole.drum != drum)
+}
+
 // Puts a pin in its hole, in place of any that's there.
 pub fn Wheels.put(edit self, pin: Pin) {
   claim @pins.has(pin)
@@ -89,6 +94,10 @@ pub fn Wheels.pull(edit self, hole: Hole) -> Bool {
     @pins.has(pin) == ((old @pins).has(pin) and pin.hole != hole)
   }
 
+  claim every drum: Drum {
+    @pins_besides(drum) == (old self).pins_besides(drum) - Int(result and hole.drum != drum)
+  }
+
   at = @pins.find_where(pin => pin.hole == hole) else return false
   _ = @pins.remove(at)
   true
@@ -107,6 +116,13 @@ pub fn Wheels.without(self, hole: Hole) -> Wheels {
 
 // These wheels as they would be with the donor's pins for this drum, in place of their own.
 pub fn Wheels.with_drum_from(self, donor: Wheels, drum: Drum) -> Wheels {
+  claim every pin: Pin {
+    result.pins.has(pin) == if pin.hole.drum == drum { donor.pins.has(pin) } else { @pins.has(pin) }
+  }
+
+  claim every beat: Size { result.sounds(drum, beat) == donor.sounds(drum, beat) }
+  claim result.pins.size == @pins_besides(drum) + donor.pins.count(pin => pin.hole.drum == drum)
+
   kept = @pins.filter(pin => pin.hole.drum != drum)
   given = donor.pins.filter(pin => pin.hole.drum == drum)
   Wheels { pins: kept + given }
@@ -131,6 +147,15 @@ pub fn Wheels.sounds(self, drum: Drum, beat: Size) -> Bool {
       and @pins.all(pin => pin.action == :strike or not pin.meets(drum, beat)))
 
   @acting(:strike, drum, beat) is not none and @acting(:muffle, drum, beat) is none
+}
+
+// What a drum plays depends on its own pins alone.
+pub proof fn sound_alike(one: Wheels, other: Wheels, drum: Drum) {
+  require every pin: Pin {
+    if pin.hole.drum == drum { one.pins.has(pin) == other.pins.has(pin) }
+  }
+
+  claim every beat: Size { one.sounds(drum, beat) == other.sounds(drum, beat) }
 }
 
 // Whether every wheel that has a pin is back at its first notch after this many beats.
