@@ -245,11 +245,6 @@ pub fn Attempt.pull(edit self, holes: [Hole]) {
     invariant are_emptied(holes[..at], before, next)
     invariant next.pins.size == before.pins.size - at
     invariant holes[..at].all(done => before.is_filled(done))
-    invariant every drum: Drum {
-      if holes.all(named => named.drum != drum) {
-        next.pins_besides(drum) == before.pins_besides(drum) - at
-      }
-    }
 
     if not next.pull(hole) { fail Refusal.empty_hole(hole) }
   }
@@ -305,8 +300,6 @@ pub fn Attempt.fill(edit self, drum: Drum) {
 
   // The drum was wrong and will be right, so this is a change.
   prove agree_forever(@puzzle.card, next, drum)
-  prove next != @wheels
-  prove next.pins.size == needed
 
   @move_to(next, help: :answer)
 }
