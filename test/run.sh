@@ -23,6 +23,12 @@ printf '%s\n' 'tune 7' 's s 3 2' 's s 5 4' 'm s 10 5' 'm c 7 1' 'm c 8 1' 'm c 9
   'hint snare' | "$PROGRAM" > out
 expect_text 'The snare already matches the card.'
 
+# Fill judges a drum over that whole cycle too.
+printf '%s\n' 'tune 7' 'm c 7 1' 'm c 8 1' 'm c 9 1' 'm c 11 1' 'fill snare' 'fill snare' \
+  'fill cymbal' 'fill bass' | "$PROGRAM" > out
+expect_text 'The snare already matches the card.'
+expect_text 'The carousel turns!'
+
 # Bytes that aren't text, and then a line of two megabytes.
 {
   printf '\377\000\033[2J\n'
