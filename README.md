@@ -40,6 +40,7 @@ right. If that drum only drifts against the card in a later round, the board dra
 | `fold snare 5` | wrap the card around a wheel, so that its regularities show as columns |
 | `hint`, `hint cymbal` | get a clue, and the move itself if you ask again |
 | `answer` | see a whole solution |
+| `fill snare` | swap one drum's pins for the answer's, in one move |
 | `tunes`, `tune 4`, `next` | choose a tune |
 | `random easy`, `random hard 7` | play a random card. The same number gives the same card |
 | `attic` | list your work on random cards |
@@ -47,6 +48,9 @@ right. If that drum only drifts against the card in a later round, the board dra
 
 Each card remembers the most help that you've had on it: none, hints, or the answer. Its record is
 your best win, where less help is better, and then fewer pins. `tunes` and `attic` show the records.
+
+`fill` counts as the answer, even if you undo it. It's refused if the drum already matches the card,
+or if the answer's pins won't fit the budget. To make room, pull pins from the other drums.
 
 ## Saving
 `--save FILE` keeps the card that you're on, and each card's pins, undo history, help and record.
@@ -76,10 +80,13 @@ text: they're about the pins, beats and hints that it's made from.
 - The pins on the wheels never exceed the budget, even after an undo.
 - Placing pins is accepted just when the result fits the budget and one of them is new. Pulling is
   accepted just when every hole has a pin. Either changes the holes that it names, and no others.
+- `fill` is accepted just when the drum is wrong and the result fits the budget. That drum then has
+  just the known solution's pins, and plays the card on every beat, however long the organ runs. No
+  other drum's pins change, and one `undo` brings back exactly the pins from before.
 - The advice on a move over the budget works. It's to name fewer notches just when the move names
   more than the whole budget, and then no pulling of other pins would help. Otherwise there are as
-  many other pins as it says to pull, any of them will do, and fewer won't. src/remedies_work.stet
-  plays that player.
+  many other pins as it says to pull, any of them will do, and fewer won't. For `fill`, those are
+  the other drums' pins. src/remedies_work.stet plays that player.
 - `clear` empties the wheels, and `undo` takes back exactly one move. They're refused only when
   there's nothing to clear or undo.
 - A line that's refused or isn't understood changes nothing.
@@ -87,11 +94,12 @@ text: they're about the pins, beats and hints that it's made from.
   that it was done on.
 
 **Help and records**
-- `answer` counts as help, and so does a hint about a card or a drum that's wrong. No other command
-  changes a card's help, and none lowers it.
-- Putting pins in or taking them out sets the record just when it wins, and is the card's first win
-  or a better one. The record then has those pins, and the help so far. Neither `undo` nor any other
-  command changes a record, so it never gets worse.
+- `answer` counts as help, and so does a hint about a card or a drum that's wrong. An accepted
+  `fill` counts as the answer, and a record that it sets says so. No other command changes a card's
+  help, and none lowers it.
+- Putting pins in, taking them out or filling a drum sets the record just when it wins, and is the
+  card's first win or a better one. The record then has those pins, and the help so far. Neither
+  `undo` nor any other command changes a record, so it never gets worse.
 - A record's pins play its card, within the budget.
 
 **Saving**
