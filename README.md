@@ -65,8 +65,9 @@ program says so on standard error and exits with 1. A refused file is left as it
 binary, with a checksum, and isn't for editing.
 
 ## What's proved
-Unless a line says otherwise, these hold for every call that returns. The proofs stop at the printed
-text: they're about the pins, beats and hints that it's made from.
+The proofs are about what the game works out: its pins, beats, hints and advice. That it then prints
+just those is only tested. Unless a line says so, they don't rule out a crash or a hang. "The known
+solution" is the one that each card is made from.
 
 **The organ and the judge**
 - A drum sounds just when a pin strikes it and none muffles it. A pin acts on the beat of its notch,
@@ -83,10 +84,10 @@ text: they're about the pins, beats and hints that it's made from.
 - `fill` is accepted just when the drum is wrong and the result fits the budget. That drum then has
   just the known solution's pins, and plays the card on every beat, however long the organ runs. No
   other drum's pins change, and one `undo` brings back exactly the pins from before.
-- The advice on a move over the budget works. It's to name fewer notches just when the move names
-  more than the whole budget, and then no pulling of other pins would help. Otherwise there are as
-  many other pins as it says to pull, any of them will do, and fewer won't. For `fill`, those are
-  the other drums' pins. src/remedies_work.stet plays that player.
+- The advice on a move over the budget works. You're told to name fewer notches just when the move
+  names more than the whole budget, so that pulling wouldn't help. Otherwise you're told how many
+  other pins to pull. There are that many, any of them will do, and fewer won't. For `fill`, they
+  have to be the other drums' pins.
 - `clear` empties the wheels, and `undo` takes back exactly one move. They're refused only when
   there's nothing to clear or undo.
 - A line that's refused or isn't understood changes nothing.
@@ -100,39 +101,39 @@ text: they're about the pins, beats and hints that it's made from.
 - Putting pins in, taking them out or filling a drum sets the record just when it wins, and is the
   card's first win or a better one. The record then has those pins, and the help so far. Neither
   `undo` nor any other command changes a record, so it never gets worse.
-- A record's pins play its card, within the budget.
+- A record that you set has pins that play its card, within the budget.
 
 **Saving**
-- The bytes that are written for a game read back as they were. They're never refused, and give the
-  same card, the same work on every card and fresh hints, just as turning to that card would.
-- Whatever a file holds, a game that opens from it is within every budget, even after an undo, and
-  its records' pins play their cards. Nothing shows who made a well-formed file.
-- Nothing is written before the file has been looked at, or after it's refused. That an unreadable
-  file is refused, and isn't taken for a missing one, is only tested.
+- A saved game comes back as it was, with the same card, the same work on every card and fresh
+  hints. What's proved is that turning a game into bytes and back always gives this. Writing those
+  bytes to the file and reading them from it are only tested.
+- No file can put you over a budget, even by `undo`. A file's records are also checked against their
+  cards each time it's opened. That check is only tested, and can't tell who made the wins.
+- Nothing is written before the game has tried to open the file, or after it's refused.
 
 **The board**
 - The round that's chosen for drawing holds the followed drum's first wrong beat, so there's a wrong
   beat in it unless the card is won. A won card gets its first round.
-- The beats before that round are said to match on every drum just when they do. Otherwise they're
-  said to match on the followed drum, and they do.
+- If the beats before that round are said to match, on one drum or on all, they do.
 - A beat that a hint says to listen to is in that round and is wrong, on a drum that's drawn. That
-  the game gives the board and the hints the same drum to start from is only tested.
-- A drum that's chosen to be left out has no pins and no wrong beat.
+  the board and the hints follow the same drum is only tested.
+- A drum is left off the board only if it has no pins and no wrong beat.
 
 **Hints**
 - A hint is found just when the puzzle isn't won. The search always ends, and never panics.
-- A pin that it offers is part of a solution, isn't on the wheels yet, and fits the budget. A
-  silence that it offers is never broken by the card. A pulse is heard on the card, which rests on
-  just the listed beats of it, each time round.
+- A pin that it offers is part of the known solution, isn't on the wheels yet, and fits the budget.
+- A silence that it describes is never broken by the card. A pulse that it describes is really
+  there, and the card skips just the beats that it lists, each time round.
 - A pin that it says to pull is on the wheels, and isn't in the known solution. Either it strikes a
   rest or muffles a note on the beat that's named, or the budget really is spent.
-- A hint touches a drum that's right only when the budget is spent. Even then it keeps that drum
-  right, unless every pin outside the known solution is needed by a drum that's right.
+- A hint touches a drum that's right only when the budget is spent. It spoils that drum only if each
+  of your pins outside the known solution is needed by a drum that's right. It never pulls one of
+  the known solution's pins, even if your own way has no use for it.
 - Following the hints wins, from any position on any puzzle, even if you skip from drum to drum. No
-  move is refused, and it takes at most one hint for each pin on the wheels and each pin of the
-  solution. src/hints_win.stet plays that player.
-- The move is spelled out only for a hint that's remembered as the last one asked for, and turning
-  to a card forgets it.
+  move is refused, and it takes at most one move for each pin on the wheels and each pin of the
+  known solution.
+- A hint gives away its move only if the game remembers it as the last hint that you had. Turning to
+  a card forgets that.
 
 ## What's only tested
 - Reading commands, including that a hint's `Try:` line reads back as the move that the hint means.
@@ -142,9 +143,9 @@ text: they're about the pins, beats and hints that it's made from.
   of a win, `answer` and the layout of the list of tunes are tried on examples.
 - The records in `tunes` and `attic`, the attic's order and "That beats your best". Generated
   sessions, with restarts from the saved game, compare these with a plain model.
-- That each change reaches the disk before its reply, that no file is touched without `--save`, and
-  that a damaged file is refused. Simulations try a kill, a power cut and a failing disk at each
-  step of a save, and two runs on one file.
+- That each change reaches the disk before its reply and is there at the next start, that no file is
+  touched without `--save`, and that a damaged or unreadable file is refused. Simulations try a
+  kill, a power cut and a failing disk at each step of a save, and two runs on one file.
 - Which card a command turns to, which drum you're working on, which hint is remembered, and that
   every win is announced. Generated sessions compare these with a plain model, except for `next` and
   an unnumbered `random`, which have examples.
