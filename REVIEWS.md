@@ -49,3 +49,46 @@ these jobs proved. The committed code does all five correctly.
 - The board draws the round for empty wheels, and not for the player's.
 - A hint's clue is for empty wheels, and not for the player's.
 - The line above a later round names some other drum, when all of them match.
+
+## 2027-01-07, a second review, of commit 13c3078
+**No bug found.** This one looked where the first didn't. The four questions above are still open.
+
+### For the owner to decide
+Each of these was seen in the built program, and none breaks a written rule.
+
+1. **Easy cards come round again under other numbers.** The 99,999 numbers give only 2,738 different
+   easy cards, so about half of those who play 60 will meet one twice. Help and records go by the
+   number. Type `random easy 17`, `answer`, `random easy 86`, and then the four lines of that
+   answer. `attic` says "restored with 4 pins, unaided". Medium has 18 repeats in all, and hard has
+   none. Should `next` and a plain `random easy` skip a card that I've already played?
+2. **About one easy card in 18 has the same part for both drums**, so there's only half a puzzle.
+   `random easy 12` is one. Two drums are alike on 684 medium cards and 86 hard ones too. Should a
+   fresh card avoid these? Saved games rely on each number keeping its card.
+3. **One hint stops an unaided record from ever improving.** On tune 1, win with `strike bass 4 1`
+   and `strike snare 12 3 9`. It says "It can be done with 2 pins, if you care to try." Type
+   `pull snare 12 3 9`, `hint`, `strike snare 6 3`. That wins with 2 pins, but `tunes` says
+   "restored with 3 pins, unaided", for good. It's just what the ticket on records asks, but nothing
+   tells the player why the win didn't count. Should the reply say so?
+
+### What was tried
+- A real terminal: Ctrl-D on an empty line and in mid-line, Ctrl-C, a hang-up with a command half
+  typed, stopping and resuming, arrow and erase keys, pasted lines, non-blocking input and two idle
+  minutes. No move was lost.
+- Earlier versions, built from the history. 30,009 numbered cards and their answers are the same as
+  in e70b42f and a40945f. 150 saved games, passed back and forth between a40945f (before `fill`) and
+  this version, played just as they did in this version alone.
+- 93,189 positions that random play seldom reaches, on the ten tunes and 15 random cards: the known
+  solution with one pin changed or added, a pulse spread over a larger wheel, and wheels picked to
+  drift as late as possible, up to 540 beats in. The wins, rounds, rulers, drums' rows and beats
+  named by hints agreed with a separate model. No hint offered a pulse or a silence that was already
+  in use on another wheel.
+- The tunes themselves. Every pin of each answer is needed, and wheels that divide the card can't do
+  with fewer. No card that a plain `random` gives is just a shorter card played over again.
+- Missing, empty, repeated and misspelt options, closed standard streams and a full output device.
+- A save that hit a limit on file size. It exited with 1, and the file held the last move that had a
+  reply. A save keeps the file's mode and follows a dangling link. A second hard link keeps the old
+  game.
+- One sitting that won 3,000 cards, saving every move. It took about 2 ms a move.
+- The owner's 23 current cases, whose output and exit codes all match.
+
+**Not tried:** a file or folder that the player may not read or write, since the review ran as root.
