@@ -123,17 +123,44 @@ test "a save that fails is reported in place of the reply" with scenarios {
   })
 }
 
-test "with two runs on one file the last to save wins, and looking isn't saving" with scenarios {
-  on_a_machine(() => {
-    (first, second) = (start_sitting(), start_sitting())
-    type_line(first, "s b 4 1")
-    type_line(second, "tune 3")
-    for line in ["show", "tunes", "s b 4 1", "tune 1"] { type_line(first, line) }
-    expect sitting(["tunes"]).contains("== Tune 3:") and not sitting(["tunes"]).contains("started")
+// Types a line that changes the game, in a run whose file has changed under it.
+fn expect_to_give_way(process: HostProcess, line: Str) {
+  (printed, contents) = (process.stdout(), read_file_bytes("book"))
+  process.type_text("{line}\nhelp\n")
+  expect process.wait_for_exit(1m) == 1
+  expect process.stdout() == printed and process.stderr().contains("book has changed")
+  expect read_file_bytes("book") == contents
+}
 
-    type_line(first, "s s 6 3")
-    type_line(second, "quit")
-    expect sitting([]).contains("The carousel turns!")
+test "a run left open doesn't wipe out another's win" with scenarios {
+  on_a_machine(() => {
+    left_open = start_sitting()
+    _ = sitting(["strike bass 4 1", "strike snare 6 3"])
+    expect_to_give_way(left_open, "hint")
+    expect sitting(["tunes"]).contains("restored with 2 pins, unaided")
+  })
+}
+
+test "a text file that's put in the save's place is left alone" with scenarios {
+  on_a_machine(() => {
+    process = start_sitting()
+    write_file("book", "eggs\nmilk\n".repeat(each(1, 0, 1000)))
+    expect_to_give_way(process, "strike bass 4 1")
+  })
+}
+
+test "a run whose file has changed can still look around and quit" with scenarios {
+  on_a_machine(() => {
+    first = start_sitting()
+    type_line(first, "s b 4 1")
+    _ = sitting(["tune 3"])
+    contents = read_file_bytes("book")
+    for line in ["show", "tunes", "attic", "fold bass 4", "help", "s b 4 1", "tune 1", "quit"] {
+      type_line(first, line)
+    }
+
+    expect first.wait_for_exit(1m) == 0 and first.stderr() == ""
+    expect read_file_bytes("book") == contents
   })
 }
 
