@@ -1,7 +1,8 @@
 // These tests run the real main on a simulated machine.
+import tasks
 import server/scenarios {
-  HostProcess, becomes_true, check_all_or_nothing, main_host, read_file, read_file_bytes,
-  run_command, start_command, write_file,
+  HostProcess, becomes_true, check_all_or_nothing, check_concurrent, main_host, read_file,
+  read_file_bytes, remove_file, run_command, start_command, write_file,
 }
 
 test "it plays until quit, and reads no further" with scenarios {
@@ -161,6 +162,82 @@ test "a run whose file has changed can still look around and quit" with scenario
 
     expect first.wait_for_exit(1m) == 0 and first.stderr() == ""
     expect read_file_bytes("book") == contents
+  })
+}
+
+type Seat = Int where 0 <= it <= 2
+type Event = start(Seat) | change(Seat) | look(Seat) | delete | restore(u8) | overwrite(List<u8>)
+
+// `seen` is what the file held after the run's welcome or its last save.
+data Run { process: HostProcess, seen: List<u8> }
+
+fn book() -> List<u8> { read_file_bytes("book") else panic("the file is missing") }
+
+test "a run saves just when the file is missing, or as that run last saw it" (events: [Event; 12])
+    with scenarios {
+  on_a_machine(() => {
+    var runs = Map<Seat, Run>()
+    for seat in 0..3 { runs[seat] = Run { process: start_sitting(), seen: book() } }
+    var backups: List<List<u8>> = [book()]
+    for at, event in events {
+      contents = read_file_bytes("book")
+      match event {
+        :start(seat) => if contents is some(held) and not backups.has(held) {
+          expect_refusal("book")
+        } else {
+          runs[seat] = Run { process: start_sitting(), seen: book() }
+        }
+        :change(seat) => if runs.swap_remove(seat) is some(run) {
+          if contents is none or contents == run.seen {
+            type_line(run.process, "random easy {at}")
+            expect sitting([]).contains("random easy {at}\n")
+            runs[seat] = Run { ..run, seen: book() }
+            backups.push(book())
+          } else {
+            expect_to_give_way(run.process, "random easy {at}")
+          }
+        }
+        :look(seat) => if runs.get(seat) is some(run) {
+          type_line(run.process, "tunes")
+          expect read_file_bytes("book") == contents
+        }
+        :delete => if contents is not none { remove_file("book") }
+        :restore(number) => write_file("book", backups[Int(number) % backups.size])
+        :overwrite(other) => write_file("book", other)
+      }
+    }
+  })
+}
+
+test "at whatever step of a save another run saves too, neither's work is lost" with scenarios {
+  on_a_machine(() => {
+    if each(false, true) { _ = sitting([]) }
+    check_concurrent(
+      "--save book",
+      "--save book",
+      reads: ["--save book"],
+      busy: ["book has changed"],
+      first_input: "s b 4 1\n",
+      second_input: "s s 6 3\n",
+    )
+  })
+}
+
+test "when three runs save at once, the file has just the moves that were answered" with scenarios {
+  on_a_machine(() => {
+    if each(false, true) { _ = sitting([]) }
+    results = simulate(only: [], () => {
+      tasks.map_index(3, at => run_command("--save book", input: "strike bass {at + 2} 1\n"))
+    })
+
+    shown = sitting([])
+    expect results.any(result => result.exit_code == 0)
+    for at, result in results {
+      is_kept = shown.contains("wheel {at + 2} ")
+      expect result.stdout.contains("wheel {at + 2} ") == is_kept
+      expect result.exit_code == if is_kept { 0 } else { 1 }
+      expect result.stderr.contains("book has changed") == not is_kept
+    }
   })
 }
 
