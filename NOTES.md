@@ -40,6 +40,7 @@
 18. Once `fill` is accepted, that drum plays the card on every beat, however long the organ runs,
     and no other drum's pins have changed.
 19. One `undo` brings back exactly the pins that I had before the `fill`.
+20. No run's save ever replaces another run's work that it hasn't read.
 
 ## Other rules that a player would notice
 - A notch has one hole for each drum. A pin put in a full hole replaces the one that's there, even
@@ -74,8 +75,12 @@
 - A `pull` or a `fill` that wins can set a record. An `undo` never does, since that win was counted
   when it was first made.
 - Without `--save`, work on each card is kept until the program ends.
-- The file is written only when something that it holds has changed. So opening it, looking around
-  and `quit` never overwrite another run's save, and a read-only file fails at the first change.
+- The file is written only when something that it holds has changed, so a read-only file fails at
+  the first change. Turning to another card is a change, and so is a hint or `answer` that raises
+  the card's help.
+- Whether the file has changed under a run goes by its bytes alone, so an exact copy may be put in
+  its place. Making a missing file is a save too: of two runs that both find it missing at their
+  start, one exits in place of its welcome.
 - An empty file is refused, and so is one that's damaged or has anything added.
 - A file breaks a rule if it names a tune or a hole that doesn't exist, or has two pins in a hole or
   a position over the budget. So does one with a record that doesn't win, that had more help than

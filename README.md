@@ -57,8 +57,14 @@ or if the answer's pins won't fit the budget. To make room, pull pins from the o
 Without it, no file is read or written. A missing file is made, but a missing folder isn't.
 
 Each change is saved before its reply is printed, so you can kill the program at any moment. That
-may leave a hidden temporary file beside yours, which does no harm. With two runs on one file, the
-last to save wins: its whole game replaces the other's.
+may leave a hidden temporary file beside yours, which does no harm.
+
+If a run has a change to save, and the file holds anything but what that run last read or wrote, it
+leaves the file alone. It prints no reply, says on standard error that the file has changed, and
+exits with 1. So one run never wipes out another's work, even if both save at the same moment. Start
+it again to carry on from the file. Looking around and quitting still work, and a deleted file is
+made again. Only runs of this game take turns, so what another program writes in the very instant of
+a save can still be lost.
 
 If the file can't be read, isn't a whole saved game or breaks a rule, or if a save fails, the
 program says so on standard error and exits with 1. A refused file is left as it was. The file is
@@ -145,7 +151,9 @@ solution" is the one that each card is made from.
   sessions, with restarts from the saved game, compare these with a plain model.
 - That each change reaches the disk before its reply and is there at the next start, that no file is
   touched without `--save`, and that a damaged or unreadable file is refused. Simulations try a
-  kill, a power cut and a failing disk at each step of a save, and two runs on one file.
+  kill, a power cut and a failing disk at each step of a save.
+- That a run never saves over what it hasn't read. Generated sittings mix three runs with deleted,
+  restored and foreign files. Simulations, and the real program, have several runs save at once.
 - Which card a command turns to, which drum you're working on, which hint is remembered, and that
   every win is announced. Generated sessions compare these with a plain model, except for `next` and
   an unnumbered `random`, which have examples.

@@ -16,8 +16,8 @@ fn say(lines: [Text]) { Console.print(lines.join("\n") + "\n") }
 
 fn play(path: Path?) {
   // A file that's refused is left as it was.
-  claim before io.save(_, _, _) { SaveFile.load returned _ }
-  claim never uses files except [files.read, io.save]
+  claim before io.update(_, _, _, _) { SaveFile.load returned _ }
+  claim never uses files except [files.read, io.update]
 
   var file = SaveFile.new(path), input = io.stdin()
   var game = file.load(Random.bytes(8).load_le64(0))

@@ -124,12 +124,16 @@ test "a save that fails is reported in place of the reply" with scenarios {
   })
 }
 
+fn book() -> List<u8> { read_file_bytes("book") else panic("the file is missing") }
+
+const has_changed = `"book" has changed`
+
 // Types a line that changes the game, in a run whose file has changed under it.
 fn expect_to_give_way(process: HostProcess, line: Str) {
   (printed, contents) = (process.stdout(), read_file_bytes("book"))
   process.type_text("{line}\nhelp\n")
   expect process.wait_for_exit(1m) == 1
-  expect process.stdout() == printed and process.stderr().contains("book has changed")
+  expect process.stdout() == printed and process.stderr().contains(has_changed)
   expect read_file_bytes("book") == contents
 }
 
@@ -146,6 +150,16 @@ test "a text file that's put in the save's place is left alone" with scenarios {
   on_a_machine(() => {
     process = start_sitting()
     write_file("book", "eggs\nmilk\n".repeat(each(1, 0, 1000)))
+    expect_to_give_way(process, "strike bass 4 1")
+  })
+}
+
+test "a file that has changed in just one bit is left alone" with scenarios {
+  on_a_machine(() => {
+    process = start_sitting()
+    var contents = book()
+    contents[each(0, contents.size - 1)] ^= 1
+    write_file("book", contents)
     expect_to_give_way(process, "strike bass 4 1")
   })
 }
@@ -170,8 +184,6 @@ type Event = start(Seat) | change(Seat) | look(Seat) | delete | restore(u8) | ov
 
 // `seen` is what the file held after the run's welcome or its last save.
 data Run { process: HostProcess, seen: List<u8> }
-
-fn book() -> List<u8> { read_file_bytes("book") else panic("the file is missing") }
 
 test "a run saves just when the file is missing, or as that run last saw it" (events: [Event; 12])
     with scenarios {
@@ -216,7 +228,7 @@ test "at whatever step of a save another run saves too, neither's work is lost" 
       "--save book",
       "--save book",
       reads: ["--save book"],
-      busy: ["book has changed"],
+      busy: [has_changed],
       first_input: "s b 4 1\n",
       second_input: "s s 6 3\n",
     )
@@ -236,7 +248,7 @@ test "when three runs save at once, the file has just the moves that were answer
       is_kept = shown.contains("wheel {at + 2} ")
       expect result.stdout.contains("wheel {at + 2} ") == is_kept
       expect result.exit_code == if is_kept { 0 } else { 1 }
-      expect result.stderr.contains("book has changed") == not is_kept
+      expect result.stderr.contains(has_changed) == not is_kept
     }
   })
 }

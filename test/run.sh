@@ -63,3 +63,37 @@ code=0
 rm film
 [ "$code" = 1 ]
 expect_text "isn't a whole saved game"
+
+# Starts a run on the file `rivals`, which types a line once the file `go` is there.
+start_rival() {
+  {
+    timeout 60 sh -c 'until [ -e go ]; do sleep 0.01; done'
+    echo "$2"
+  } | {
+    code=0
+    "$PROGRAM" --save rivals > "out.$1" 2> "error.$1" || code=$?
+    echo "$code" > "code.$1"
+  } &
+  timeout 20 sh -c "until grep -qs '^Pins: ' out.$1; do sleep 0.01; done"
+}
+
+# Of eight runs that save at once, one is answered and kept, and the others give way.
+for number in $(seq 8); do start_rival "$number" "random easy $number"; done
+touch go
+wait
+[ "$(sort code.* | tr -d '\n')" = 01111111 ]
+[ "$(cat error.* | grep -c '"rivals" has changed')" = 7 ]
+"$PROGRAM" --save rivals < /dev/null > out
+[ "$(grep -h '^To find it again' out.*)" = "$(grep '^To find it again' out)" ]
+
+# A huge file that takes the save's place isn't read whole either.
+rm go
+start_rival late hint
+truncate -s 64G rivals
+touch go
+wait
+size=$(wc -c < rivals)
+rm rivals
+[ "$size" -eq 68719476736 ]
+[ "$(cat code.late)" = 1 ]
+grep -q '"rivals" has changed' error.late
