@@ -215,6 +215,32 @@ test "a hint pulls a misplaced pin, and doesn't take a finished drum apart" {
   expect reply_to(["s s 12 3 9", "s b 4 2", "hint bass", "hint"]).ends_with("Try: pull bass 4 2")
 }
 
+test "a hint gives up a finished drum's idle pin, though the answer has it" {
+  var game = Game.new()
+  expect game.play(["tune 4", "strike bass 6 1 5", "muffle bass 3 3", "strike snare 12 3"])
+    .ends_with("You're out of pins, so one will have to come out. Type hint for more.")
+  expect game.play(["hint"]) == "A pin on wheel 3 could be better spent.\nAsk again for the move."
+  expect game.play(["hint"])
+    == "The bass matches the card without one of its pins.\nTry: pull bass 3 3"
+  expect game.play(["pull bass 3 3", "hint", "hint"]).ends_with("Try: strike snare 12 8")
+  expect game.play(["strike snare 12 8"]).contains(won)
+}
+
+test "of two drums with an idle pin, the snare comes before the cymbal" {
+  expect reply_to([
+    "random medium 20", "m c 3 1", "s c 9 6", "s c 12 2 6", "s s 9 5", "s s 12 3 11", "m s 3 1",
+    "s b 4 4", "s b 3 3", "hint", "hint",
+  ]) == "The snare matches the card without one of its pins.\nTry: pull snare 3 1"
+}
+
+test "a pin outside the answer is given up if that spoils nothing, or if no pin is idle" {
+  var game = Game.new()
+  expect game.play(["tune 4", "s b 6 1 5", "m b 3 3", "m s 12 1", "hint", "hint"])
+    == "The solution I know does without one of your snare pins.\nTry: pull snare 12 1"
+  expect game.play(["clear", "s b 12 1 5 7 11", "hint", "hint"])
+    == "The solution I know does without one of your bass pins.\nTry: pull bass 12 1"
+}
+
 // Reads a board as a player would: finds the beat by the rulers, and looks under the drum's rows.
 fn is_marked_wrong(shown: Str, drum: Str, beat: Int) -> Bool {
   lines = shown.lines()
