@@ -49,13 +49,21 @@ spec fn is_needed(pin: Pin, attempt: Attempt) -> Bool {
     and not agree_forever(attempt.puzzle.card, attempt.wheels.without(pin.hole), pin.hole.drum)
 }
 
-// A hint doesn't spoil a drum that's right, unless there's no other pin to give up.
+// The pin's drum is right, and would be without it too.
+spec fn is_idle(pin: Pin, attempt: Attempt) -> Bool {
+  agree_forever(attempt.puzzle.card, attempt.wheels, pin.hole.drum)
+    and agree_forever(attempt.puzzle.card, attempt.wheels.without(pin.hole), pin.hole.drum)
+}
+
+// A hint spoils a drum that's right only if no pin is idle, and the wrong drums have none but the
+// known solution's.
 spec fn spares_finished_drums(hint: Hint, attempt: Attempt) -> Bool {
   match hint {
     :unused(pin) | :clash(pin, _) =>
       not agree_forever(attempt.puzzle.card, attempt.wheels, pin.hole.drum)
     :no_room(pin) => not is_needed(pin, attempt) or every other in attempt.wheels.pins {
-      attempt.puzzle.known.pins.has(other) or is_needed(other, attempt)
+      not is_idle(other, attempt)
+        and (attempt.puzzle.known.pins.has(other) or is_needed(other, attempt))
     }
   }
 }
