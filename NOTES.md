@@ -22,8 +22,8 @@
    The exception is `fill` on a drum that already matches the card, which is refused.
 9. The board never lies: it never says that beats match when they don't. If my wheels are wrong, it
    shows a wrong beat.
-10. A hint spoils a drum that I've got right only as a last resort: I'm out of pins, and every pin
-    that it could give up would spoil one.
+10. A hint never spoils a finished drum while any finished drum has a pin that it can do without.
+    Even then it's a last resort: I'm out of pins, and the wrong drums have only the answer's.
 11. The card is a loop, and has to come back into step too. A 5-wheel on a 12-beat card is judged
     over 60 beats, and a lone 3-wheel over all 12.
 12. It's the pin that strikes or muffles, so one wheel can carry both kinds, for any of the drums.
@@ -67,6 +67,9 @@
   could have kept.
 - When the budget is spent, the pin that a hint gives up may be another drum's. Within rule 10, it
   comes from a drum that has more pins than the known solution gives it, if there is one.
+- A hint gives up one of the answer's pins only if each of my others would spoil a finished drum,
+  and then only one that a finished drum can do without. It takes bass before snare before cymbal,
+  then the smallest wheel, then the lowest notch. A later hint may ask for that pin again.
 - A hint gives its move only if the last hint on this card was the same one. Turning to a card
   starts its hints afresh, from the bass.
 - Hints and `answer` cost no pins, but count as help toward a record. `answer` counts even on a card

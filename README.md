@@ -130,14 +130,16 @@ solution" is the one that each card is made from.
 - A pin that it offers is part of the known solution, isn't on the wheels yet, and fits the budget.
 - A silence that it describes is never broken by the card. A pulse that it describes is really
   there, and the card skips just the beats that it lists, each time round.
-- A pin that it says to pull is on the wheels, and isn't in the known solution. Either it strikes a
-  rest or muffles a note on the beat that's named, or the budget really is spent.
-- A hint touches a drum that's right only when the budget is spent. It spoils that drum only if each
-  of your pins outside the known solution is needed by a drum that's right. It never pulls one of
-  the known solution's pins, even if your own way has no use for it.
-- Following the hints wins, from any position on any puzzle, even if you skip from drum to drum. No
-  move is refused, and it takes at most one move for each pin on the wheels and each pin of the
+- A pin that it says to pull is on the wheels. Either it strikes a rest or muffles a note on the
+  beat that's named, or the budget really is spent.
+- It pulls one of the known solution's pins only if that drum is right both with it and without it,
+  and each of your pins outside the known solution is needed by a drum that's right.
+- A hint touches a drum that's right only when the budget is spent. It never spoils one while any
+  drum that's right has a pin that it can do without, or while a wrong drum has a pin outside the
   known solution.
+- Following the hints wins, from any position on any puzzle, even if you skip from drum to drum. No
+  move is refused. With P pins on the wheels and K in the known solution, it takes at most
+  (P + 1) × (2K + 1) moves.
 - A hint gives away its move only if the game remembers it as the last hint that you had. Turning to
   a card forgets that.
 

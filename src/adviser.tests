@@ -1,4 +1,4 @@
-import ./helpers { Position, model_acts, model_cycle, model_sounds }
+import ./helpers { Position, model_acts, model_cycle, model_drum_slip, model_sounds }
 import ./puzzle { Puzzle }
 import ./tunes
 import ./wheels { Wheels, muffle, strike }
@@ -116,10 +116,15 @@ fn expect_true_words(edit attempt: Attempt, drum: Drum) -> command.Command? {
           == "Wheel {hole.size} {pin.action.name}s the {name} on beat {beat}, "
             + if is_played { "where the card plays." } else { "where the card rests." }
       } else {
-        expect placed.size == attempt.puzzle.budget and not card.has(pin)
+        expect placed.size == attempt.puzzle.budget
         expect nudge.starts_with("You're out of pins")
         expect clue == "A pin on wheel {hole.size} could be better spent."
-        expect said == "The solution I know does without one of your {name} pins."
+        if card.has(pin) {
+          expect said == "The {name} matches the card without one of its pins."
+          expect model_drum_slip(card, placed.filter(other => other != pin), hole.drum) is none
+        } else {
+          expect said == "The solution I know does without one of your {name} pins."
+        }
       }
     }
     else => panic("a hint places or pulls one pin")
@@ -129,7 +134,7 @@ fn expect_true_words(edit attempt: Attempt, drum: Drum) -> command.Command? {
 }
 
 fn expect_true_words_until_won(take attempt: Attempt, drum: Drum) {
-  for _ in 0..attempt.wheels.pins.size + attempt.puzzle.known.pins.size {
+  for _ in 0..(attempt.wheels.pins.size + 1) * (2 * attempt.puzzle.known.pins.size + 1) {
     move = expect_true_words(edit attempt, drum) else break
     if move is :place(pins) { attempt.place(pins) }
     if move is :pull(holes) { attempt.pull(holes) }
@@ -144,6 +149,33 @@ test "every word of every hint is true, from a mess to a win" (position: Positio
 
 test "every word of every hint is true, from empty wheels to a win" {
   expect_true_words_until_won(Attempt.new(tunes.book[each(0..tunes.book.size)].puzzle()), :bass)
+}
+
+type Divisor = Int where 2 <= it <= 6 and 12 % it == 0
+data Pulse { size: Divisor, notch: u8 }
+
+fn Pulse.pin(self, drum: Drum) -> Pin { strike(drum, @size, Int(@notch) % @size + 1) }
+
+// The bass and snare are copied onto wheel 12, which leaves the answer's muffles with nothing to
+// do.
+test "every word of every hint is true, from drums with idle pins to a win" (
+  pulses: [[Pulse; 3]; 2],
+) {
+  var known: List<Pin> = [strike(:cymbal, 4, 1), strike(:cymbal, 3, 1)], placed = List<Pin>()
+  for at, [first, second, third] in pulses {
+    drum = Drum.all[at]
+    silence = Pin { ..third.pin(drum), action: :muffle }
+    known += [first.pin(drum), second.pin(drum), silence]
+    placed.push(silence)
+    for beat in 0..12 {
+      if model_sounds(known, drum, beat) { placed.push(strike(drum, 12, beat + 1)) }
+    }
+  }
+
+  solution = Wheels.of(known)
+  var attempt = Attempt.new(Puzzle.new(solution, u8(max(placed.size - solution.pins.size, 0))))
+  attempt.place(placed)
+  expect_true_words_until_won(attempt, :cymbal)
 }
 
 test "a long list of exceptions wraps, and none is lost" {

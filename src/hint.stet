@@ -1,5 +1,5 @@
 // Finds something for the player to notice. Each hint explains a drum's first wrong beat, and is a
-// step towards the known solution, so following them always ends in a win.
+// step towards the known solution or makes room for one, so following them always ends in a win.
 import ./attempt { Attempt, pins_needed }
 import ./card { Card, agree_forever, is_followed }
 import ./wheels { Drum, Pin, Wheels }
@@ -8,6 +8,7 @@ pub type Hint =
   | unused(Pin)             // a regularity of the card, as the pin that would make use of it
   | clash(Pin, beat: Size)  // a pin of the player's that goes against the card on this beat
   | no_room(Pin)            // a pin to give up, since the budget is spent
+  | idle(Pin)               // one of the solution's to give up instead, so that no drum is spoiled
 
 // All that the player may be told about a hint is so.
 pub spec fn is_true(hint: Hint, attempt: Attempt) -> Bool {
@@ -21,10 +22,11 @@ pub spec fn is_true(hint: Hint, attempt: Attempt) -> Bool {
       and is_regularity(pin, card)
       and pins_needed(attempt.wheels, [pin]) <= attempt.puzzle.budget
 
-    // The player is never told to pull a pin of the known solution, or one that isn't there.
+    // A pin to pull is on the wheels, and is only the known solution's if it's idle.
     :clash(pin, beat) => placed.has(pin) and not solution.has(pin) and fights(pin, card, beat)
     :no_room(pin) =>
       placed.has(pin) and not solution.has(pin) and placed.size == attempt.puzzle.budget
+    :idle(pin) => placed.has(pin) and is_idle(pin, attempt) and placed.size == attempt.puzzle.budget
   }
 }
 
@@ -57,7 +59,7 @@ spec fn is_idle(pin: Pin, attempt: Attempt) -> Bool {
 
 // A hint spoils a drum that's right only if no pin is idle, and the wrong drums have none but the
 // known solution's.
-spec fn spares_finished_drums(hint: Hint, attempt: Attempt) -> Bool {
+pub spec fn spares_finished_drums(hint: Hint, attempt: Attempt) -> Bool {
   match hint {
     :unused(pin) | :clash(pin, _) =>
       not agree_forever(attempt.puzzle.card, attempt.wheels, pin.hole.drum)
@@ -65,6 +67,7 @@ spec fn spares_finished_drums(hint: Hint, attempt: Attempt) -> Bool {
       not is_idle(other, attempt)
         and (attempt.puzzle.known.pins.has(other) or is_needed(other, attempt))
     }
+    :idle(pin) => not is_needed(pin, attempt)
   }
 }
 
@@ -77,10 +80,22 @@ pub fn for_drum(attempt: Attempt, drum: Drum) -> Hint? {
   claim if result is some(hint) { spares_finished_drums(hint, attempt) }
   claim if result is some(:unused(pin) | :clash(pin, _)) { pin.hole.drum == drum }
 
+  // A pin of the known solution is given up only if each of the others would spoil a drum.
+  claim if result is some(:idle(_)) {
+    every other in attempt.wheels.pins {
+      attempt.puzzle.known.pins.has(other) or is_needed(other, attempt)
+    }
+  }
+
   hint = try explain_first_slip(attempt, drum)
   if hint is :unused(pin) and not has_room_for(attempt, pin) {
     proof one_is_a_stray(attempt.wheels, attempt.puzzle.known, pin)
-    return :no_room(pin_to_give_up(attempt, drum))
+    stray = pin_to_give_up(attempt, drum)
+    if not can_spare(stray, attempt) and first_idle_pin(attempt) is some(idle) {
+      return :idle(idle)
+    }
+
+    return :no_room(stray)
   }
 
   hint
@@ -119,6 +134,12 @@ fn pins_on(wheels: Wheels, drum: Drum) -> Int { wheels.pins.count(pin => pin.hol
 // its share of pins, and then the drum that's being mended. That leaves alone a drum which the
 // player has solved in their own way at no extra cost.
 fn pin_to_give_up(attempt: Attempt, mending: Drum) -> Pin {
+  claim if is_needed(result, attempt) {
+    every other in attempt.wheels.pins {
+      attempt.puzzle.known.pins.has(other) or is_needed(other, attempt)
+    }
+  }
+
   known = attempt.puzzle.known
   strays = attempt.wheels.pins.filter(pin => not known.pins.has(pin))
   spare = strays.filter(pin => can_spare(pin, attempt))
@@ -135,6 +156,18 @@ fn can_spare(pin: Pin, attempt: Attempt) -> Bool {
   card = attempt.puzzle.card
   card.first_slip(attempt.wheels, pin.hole.drum) is not none
     or card.first_slip(attempt.wheels.without(pin.hole), pin.hole.drum) is none
+}
+
+fn first_idle_pin(attempt: Attempt) -> Pin? {
+  claim (result is none) == every pin in attempt.wheels.pins { not is_idle(pin, attempt) }
+  claim if result is some(pin) { attempt.wheels.pins.has(pin) and is_idle(pin, attempt) }
+
+  idle = attempt.wheels.pins.filter(pin => {
+    attempt.puzzle.card.first_slip(attempt.wheels, pin.hole.drum) is none
+      and can_spare(pin, attempt)
+  })
+
+  idle.min_by(pin => (Int(pin.hole.drum), pin.hole.size, pin.hole.notch))
 }
 
 // A hint for this drum if it needs one, or else for another. Returns none once the puzzle is won.

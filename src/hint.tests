@@ -53,17 +53,26 @@ test "if a finished drum has to come apart, it's the one that took too many pins
   expect for_drum(attempt, :cymbal) == :no_room(strike(:bass, 10, 1))
 }
 
-// Each hint adds a pin of the solution or removes some other pin, which bounds how many it takes.
+test "idle pins are given up by drum, then by wheel, then by notch" {
+  idle = [muffle(:bass, 4, 4), muffle(:bass, 6, 2), muffle(:bass, 6, 4), muffle(:snare, 2, 1)]
+  left = idle[each(0..4)..]
+  known = Wheels.of(left + [strike(:bass, 2, 1), strike(:cymbal, 3, 1)])
+  var attempt = Attempt.new(Puzzle.new(known, 0))
+  attempt.place(left.reversed() + [strike(:bass, 4, 1), strike(:bass, 4, 3)])
+  expect for_drum(attempt, :cymbal) == :idle(left[0])
+}
+
+// It allows as many moves as hints_win.stet proves to be enough.
 fn follow_hints(take puzzle: Puzzle, mess: [Pin], preferred: Drum) {
   var attempt = Attempt.new(puzzle)
   for pin in mess {
     attempt.place([pin]) catch :over_budget(_, _) | :no_change {}
   }
 
-  for _ in 0..attempt.wheels.pins.size + attempt.puzzle.known.pins.size {
+  for _ in 0..(attempt.wheels.pins.size + 1) * (2 * attempt.puzzle.known.pins.size + 1) {
     match starting_with(attempt, preferred) else break {
       :unused(pin) => attempt.place([pin])
-      :clash(pin, _) | :no_room(pin) => attempt.pull([pin.hole])
+      :clash(pin, _) | :no_room(pin) | :idle(pin) => attempt.pull([pin.hole])
     }
   }
 
@@ -86,6 +95,12 @@ test "following the hints wins when every pin is in the right hole but of the wr
   })
 
   follow_hints(tune.puzzle(), mess, :bass)
+}
+
+test "following the hints wins, though a pin has to go in, come out idle and go in again" {
+  snare = [strike(:snare, 12, 1), strike(:snare, 12, 2), strike(:snare, 12, 4)]
+  known = Wheels.of(snare[..] + [strike(:bass, 2, 1), muffle(:bass, 4, 3)])
+  follow_hints(Puzzle.new(known, 0), [1, 3, 5, 9].map(notch => strike(:bass, 12, notch)), :bass)
 }
 
 test "with no pins left, a pin of the wrong kind is swapped and none is given up" {
