@@ -469,10 +469,21 @@ test "fill counts as working on its drum, unless it's refused" {
 test "a fill over the budget is told how many of the other drums' pins to pull" {
   var game = Game.new()
   expect game.play(["tune 4", "strike bass 12 1 5 7 11", "fill snare"])
-    == "That makes 6 pins, and you have only 4. Pull 2 other pins first."
+    == "That makes 6 pins, and you have only 4. Pull 2 pins from the other drums first."
   expect game.play(["pull bass 12 1", "strike snare 5 3", "fill snare"])
-    == "That makes 5 pins, and you have only 4. Pull 1 other pin first."
+    == "That makes 5 pins, and you have only 4. Pull 1 pin from the other drums first."
   expect game.play(["pull bass 12 5", "fill snare"]).contains("Pins: 4 of 4.")
+}
+
+test "a drum's own pin makes room for a strike but not for a fill, and the advice says so" {
+  var game = Game.new()
+  expect game.play(["tune 4", "strike bass 12 1 5 7", "strike snare 3 1", "fill snare"])
+    == "That makes 5 pins, and you have only 4. Pull 1 pin from the other drums first."
+  expect game.play(["strike snare 12 3"])
+    == "That makes 5 pins, and you have only 4. Pull 1 other pin first."
+  expect game.play(["pull snare 3 1", "strike bass 12 11", "fill snare"])
+    == "That makes 6 pins, and you have only 4. Pull 2 pins from the other drums first."
+  expect game.play(["pull bass 12 7 11", "fill snare"]).contains("Pins: 4 of 4.")
 }
 
 test "a fill that's accepted counts as the answer, and spoils no record" {
