@@ -486,6 +486,35 @@ test "a drum's own pin makes room for a strike but not for a fill, and the advic
   expect game.play(["pull bass 12 7 11", "fill snare"]).contains("Pins: 4 of 4.")
 }
 
+// The player goes by the words alone, so they may pull any pin that those don't rule out.
+test "a fill over the budget is accepted just when its advice has been taken" (
+  index: TuneIndex,
+  mess: [Pin; 12],
+  seed: u64,
+) {
+  var game = Game.new(), rng = random.new(seed)
+  _ = game.play(["tune {index + 1}"])
+  for pin in mess { _ = game.respond(line_to_place(pin)) }
+  drum = each(Drum.all)
+  refusal = game.play(["fill {drum.name}"])
+  if not refusal.starts_with("That makes") { return }
+
+  var allowed = game.attempt.wheels.pins.filter(pin => {
+    pin.hole.drum != drum or not refusal.contains("from the other drums")
+  })
+
+  rng.shuffle(edit allowed)
+  for at, pin in allowed {
+    _ = game.respond(line_for("pull", [pin.hole]))
+    if game.play(["fill {drum.name}"]).contains("Pins: ") {
+      expect refusal.contains("Pull {at + 1} ")
+      return
+    }
+  }
+
+  panic("no number of pins was enough")
+}
+
 test "a fill that's accepted counts as the answer, and spoils no record" {
   expect reply_to(["s b 4 1", "fill snare"]) == reply_to(["s b 4 1", "s s 6 3"])
   expect status_after(["s b 4 1", "fill snare"]) == "restored with 2 pins and the answer"
