@@ -4,10 +4,6 @@
 - **Does `fill` count as help?** Its ticket doesn't say. It hands over the answer's pins, so to keep
   rule 16 an accepted `fill` counts as the answer, even for the win that it makes itself. That's so
   too on a drum that the card never plays, where it only takes pins out.
-- **What if `fill` doesn't fit the budget?** The other drums may hold too many pins, and the ticket
-  names no such refusal. To keep rules 4 and 18 it's refused, in the usual words: "That makes 4
-  pins, and you have only 3. Pull 1 other pin first." The other pins are the other drums', since
-  pulling this drum's makes no room. Should the refusal spell that out?
 
 ## Rules that must always hold
 1. A muffled drum is silent on that beat, however many pins strike it. Otherwise it sounds just
@@ -30,7 +26,8 @@
 13. When a hint tells me to listen to a beat, `show` straight after it draws that beat, marked wrong
     on that drum.
 14. If I pull as many other pins as a refusal tells me to, whichever I choose, the move is accepted.
-    There are always that many to pull, and fewer wouldn't do.
+    There are always that many to pull, and fewer wouldn't do. For `fill` they're the other drums'
+    pins, and the refusal says so.
 15. With `--save`, after any reply I can kill the program, start it on the same file, and play on
     exactly as if I'd just turned to the card that I was on. Only the numbers of fresh random cards
     may differ. Killing it at any other moment leaves a file that opens, too.
@@ -53,7 +50,7 @@
   back. A move that would change nothing is refused.
 - A move over the budget is told to name fewer notches if it names more different ones than the
   whole budget. Otherwise it's told how many pins to pull from holes that it doesn't name. For
-  `fill` it's always the latter, and those are the other drums' holes.
+  `fill` it's always how many to pull "from the other drums".
 - The hints and the board follow one drum: the one last pinned, pulled, filled or asked about, or
   the bass after turning to a card. While that's right, they follow the first wrong one of bass,
   snare and cymbal. A refused move, `undo`, `clear`, `fold` and asking about a drum that's right

@@ -46,8 +46,9 @@ pub type Refusal =
 
 // What to do about a move that's over the budget.
 pub type Remedy =
-  | name_fewer        // It wouldn't fit even on empty wheels.
-  | pull_others(Int)  // Pull this many pins from holes that it doesn't name.
+  | name_fewer             // It wouldn't fit even on empty wheels.
+  | pull_others(Int)       // Pull this many pins from holes that it doesn't name.
+  | pull_other_drums(Int)  // Pull this many pins from the drums that it doesn't fill.
 
 pub fn Attempt.new(take puzzle: Puzzle) -> Attempt {
   claim result.puzzle == old puzzle and result.wheels.pins.is_empty() and result.past.is_empty()
@@ -289,7 +290,7 @@ pub fn Attempt.fill(edit self, drum: Drum) {
   claim if agree_forever(before.puzzle.card, before.wheels, drum) {
     fails :already_matches(named) and named == drum
   } else if needed > @puzzle.budget {
-    fails :over_budget(total, :pull_others(count))
+    fails :over_budget(total, :pull_other_drums(count))
       and total == needed
       and count == needed - @puzzle.budget
       and count <= before.wheels.pins_besides(drum)
@@ -297,6 +298,12 @@ pub fn Attempt.fill(edit self, drum: Drum) {
 
   if @puzzle.card.first_slip(@wheels, drum) is none { fail Refusal.already_matches(drum) }
   next = @wheels.with_drum_from(@puzzle.known, drum)
+
+  // This drum's own pins come out anyway, so pulling them would make no room.
+  excess = next.pins.size - @puzzle.budget
+  if excess > 0 {
+    fail Refusal.over_budget(next.pins.size, :pull_other_drums(excess))
+  }
 
   // The drum was wrong and will be right, so this is a change.
   prove agree_forever(@puzzle.card, next, drum)

@@ -69,6 +69,6 @@ test "a fill that isn't needed or doesn't fit changes nothing, not even the help
   attempt.place([strike(:bass, 4, 1), strike(:bass, 4, 2), strike(:snare, 3, 1)])
   before = attempt.work()
   expect attempt.fill(:cymbal) fails :already_matches(:cymbal)
-  expect attempt.fill(:snare) fails :over_budget(4, :pull_others(1))
+  expect attempt.fill(:snare) fails :over_budget(4, :pull_other_drums(1))
   expect attempt.work() == before
 }

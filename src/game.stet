@@ -253,6 +253,8 @@ fn Game.explain(self, refusal: Refusal) -> Text {
       advice = match remedy {
         :name_fewer => "Name fewer notches."
         :pull_others(count) => "Pull {count.with_noun("other pin", "other pins")} first."
+        :pull_other_drums(count) =>
+          "Pull {count.with_noun("pin", "pins")} from the other drums first."
       }
 
       "That makes {needed} pins, and you have only {@attempt.puzzle.budget}. {advice}"

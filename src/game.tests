@@ -729,9 +729,10 @@ fn Model.fill(edit self, drum: Drum) {
   if not @is_wrong(drum) {
     expect @game.play([line]) == "The {drum.name} already matches the card."
   } else if next.size > budget {
-    expect @game.play([line]).starts_with(
-      "That makes {next.size} pins, and you have only {budget}. Pull {next.size - budget} other pin"
-    )
+    pins = if next.size == budget + 1 { "1 pin" } else { "{next.size - budget} pins" }
+    expect @game.play([line])
+      == "That makes {next.size} pins, and you have only {budget}. "
+        + "Pull {pins} from the other drums first."
   } else {
     @answered.add(@card)
     @move(line, next, drum)

@@ -62,7 +62,7 @@ pub fn by_pulling_to_fill(edit attempt: Attempt, drum: Drum, chosen: [Hole]) -> 
   proof sound_alike(before, attempt.wheels, drum)
 
   (refusal_to_fill(edit attempt, drum) is none)
-    == (remedy is :pull_others(count) and chosen.size >= count)
+    == (remedy is :pull_other_drums(count) and chosen.size >= count)
 }
 
 fn refusal_to_fill(edit attempt: Attempt, drum: Drum) -> Refusal? {
