@@ -525,6 +525,14 @@ test "a fill that's accepted counts as the answer, and spoils no record" {
     == "restored with 3 pins, unaided"
 }
 
+test "filling a drum that the card never plays isn't help" {
+  expect status_after(["strike cymbal 2 1", "fill cymbal", "strike bass 4 1", "strike snare 6 3"])
+    == "restored with 2 pins, unaided"
+  expect status_after(["s c 2 1", "s b 4 1", "s s 6 3", "fill cymbal"])
+    == "restored with 2 pins, unaided"
+  expect help_after(["answer", "strike cymbal 2 1", "fill cymbal"]) == :answer
+}
+
 type Forgery =
   | over_budget
   | over_budget_by_undo

@@ -337,3 +337,19 @@ test "a fill can be undone in the next sitting, and still counts as the answer" 
     expect sitting(["undo", "s b 4 1", "s s 6 3", "tunes"]).contains("with 2 pins and the answer")
   })
 }
+
+test "a fill that only empties a drum leaves the help as it was, in the next sitting too"
+    with scenarios {
+  on_a_machine(() => {
+    _ = sitting([
+      "strike cymbal 2 1", "fill cymbal", "tune 3", "hint", "strike bass 5 1", "strike cymbal 2 1",
+      "strike snare 2 2", "muffle snare 5 1", "fill cymbal",
+    ])
+    shown = sitting(["tune 1", "s b 4 1", "s s 6 3", "tune 2", "fill bass", "s s 3 3", "tunes"])
+    expect shown.contains("""
+         1  First Turn               12 beats  restored with 2 pins, unaided
+      >  2  Three Against Four       12 beats  restored with 3 pins and the answer
+         3  The Missing Step         10 beats  restored with 3 pins and hints
+      """)
+  })
+}
