@@ -262,10 +262,15 @@ pub spec fn Attempt.can_fill(self, drum: Drum) -> Bool {
   not agree_forever(@puzzle.card, @wheels, drum) and @pins_to_fill(drum) <= @puzzle.budget
 }
 
-// One move, which counts as the answer, gave this drum just the known solution's pins. The other
-// drums have the pins that they had.
+// A drum that the card never plays has no answer to give away.
+spec fn help_from_fill(drum: Drum, puzzle: Puzzle) -> Help {
+  if any beat: Size { puzzle.card.plays(drum, beat) } { :answer } else { :unaided }
+}
+
+// One move gave this drum just the known solution's pins. The other drums have the pins that they
+// had.
 pub spec fn is_fill(drum: Drum, before: Attempt, after: Attempt) -> Bool {
-  is_helped_move(:answer, before, after) and every pin: Pin {
+  is_helped_move(help_from_fill(drum, before.puzzle), before, after) and every pin: Pin {
     source = if pin.hole.drum == drum { before.puzzle.known } else { before.wheels }
     after.wheels.pins.has(pin) == source.pins.has(pin)
   }
@@ -281,9 +286,15 @@ pub fn Attempt.fill(edit self, drum: Drum) {
     self == before
   }
 
-  // The drum is never left wrong, and no record can hide that it was filled in.
+  // The drum is never left wrong.
   claim if succeeds { agree_forever(before.puzzle.card, @wheels, drum) }
-  claim @record == before.record or @record?.help == :answer
+
+  // No record can hide that a part was filled in, and a fill that gives no pin costs nothing.
+  claim every beat: Size {
+    if @wheels.sounds(drum, beat) { @record == before.record or @record?.help == :answer }
+  }
+
+  claim if @wheels.pins.all(pin => pin.hole.drum != drum) { @help == before.help }
 
   // A fill over the budget is told to pull pins, and never more than the other drums have.
   spec needed = before.pins_to_fill(drum)

@@ -742,7 +742,7 @@ fn Model.fill(edit self, drum: Drum) {
       == "That makes {next.size} pins, and you have only {budget}. "
         + "Pull {pins} from the other drums first."
   } else {
-    @answered.add(@card)
+    if @solution().any(pin => pin.hole.drum == drum) { @answered.add(@card) }
     @move(line, next, drum)
     expect not @is_wrong(drum)
   }
