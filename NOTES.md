@@ -1,9 +1,7 @@
 # Notes
 
 ## Open questions about the spec
-- **Does `fill` count as help?** Its ticket doesn't say. It hands over the answer's pins, so to keep
-  rule 16 an accepted `fill` counts as the answer, even for the win that it makes itself. That's so
-  too on a drum that the card never plays, where it only takes pins out.
+None.
 
 ## Rules that must always hold
 1. A muffled drum is silent on that beat, however many pins strike it. Otherwise it sounds just
@@ -71,7 +69,8 @@
   starts its hints afresh, from the bass.
 - Hints and `answer` cost no pins, but count as help toward a record. `answer` counts even on a card
   that's won. Every tune is open from the start.
-- A `fill` counts as the answer even after it's undone. One that's refused counts as no help.
+- A `fill` counts as the answer, even for the win that it makes itself, and after it's undone. One
+  that's refused, or is on a drum that the card never plays, leaves the card's help as it was.
 - A `pull` or a `fill` that wins can set a record. An `undo` never does, since that win was counted
   when it was first made.
 - Without `--save`, work on each card is kept until the program ends.

@@ -49,8 +49,9 @@ right. If that drum only drifts against the card in a later round, the board dra
 Each card remembers the most help that you've had on it: none, hints, or the answer. Its record is
 your best win, where less help is better, and then fewer pins. `tunes` and `attic` show the records.
 
-`fill` counts as the answer, even if you undo it. It's refused if the drum already matches the card,
-or if the answer's pins won't fit the budget. To make room, pull pins from the other drums.
+`fill` counts as the answer, even if you undo it, unless the card never plays that drum. It's
+refused if the drum already matches the card, or if the answer's pins won't fit the budget. To make
+room, pull pins from the other drums.
 
 ## Saving
 `--save FILE` keeps the card that you're on, and each card's pins, undo history, help and record.
@@ -102,8 +103,8 @@ solution" is the one that each card is made from.
 
 **Help and records**
 - `answer` counts as help, and so does a hint about a card or a drum that's wrong. An accepted
-  `fill` counts as the answer, and a record that it sets says so. No other command changes a card's
-  help, and none lowers it.
+  `fill` counts as the answer if the card ever plays that drum, and a record that it sets then says
+  so. No other `fill` or command changes a card's help, and none lowers it.
 - Putting pins in, taking them out or filling a drum sets the record just when it wins, and is the
   card's first win or a better one. The record then has those pins, and the help so far. Neither
   `undo` nor any other command changes a record, so it never gets worse.

@@ -319,7 +319,7 @@ pub fn Attempt.fill(edit self, drum: Drum) {
   // The drum was wrong and will be right, so this is a change.
   prove agree_forever(@puzzle.card, next, drum)
 
-  @move_to(next, help: :answer)
+  @move_to(next, help: if @puzzle.card.drums().has(drum) { :answer } else { :unaided })
 }
 
 pub fn Attempt.clear(edit self) {
