@@ -375,10 +375,31 @@ test "a record outlasts its pins, and a better win names it in that reply alone"
   expect game.play(["answer", "tunes"]).contains("restored with 2 pins, unaided\n")
 }
 
+const best_stays = "Your best stays at 3 pins, which took less help."
+
 test "less help is better than fewer pins" {
   var game = Game.new()
   expect game.play(["strike bass 4 1", "strike snare 12 3 9", "undo", "hint", "strike snare 6 3"])
-    .ends_with("again. ***\nType next for another tune.")
+    .ends_with("again. ***\n{best_stays}\nType next for another tune.")
+  expect game.play(["tunes"]).contains("restored with 3 pins, unaided\n")
+}
+
+test "a shorter win with more help is told why it isn't the record, in that reply alone" {
+  var game = Game.new()
+  expect game.play(["s b 4 1", "s s 12 3 9", "pull snare 12 3 9", "hint", "strike snare 6 3"])
+    .ends_with("again. ***\n{best_stays}\nType next for another tune.")
+  for line in ["show", "muffle cymbal 2 1", "undo", "tune 1"] {
+    reply = game.play([line])
+    expect reply.contains(won) and not reply.contains("Your best")
+  }
+
+  expect game.play(["tunes"]).contains("restored with 3 pins, unaided\n")
+}
+
+test "a fill or a pull that wins with fewer pins and more help is told so too" {
+  var game = Game.new()
+  expect game.play(["s b 4 1", "s s 12 3 9", "pull snare 12 9", "fill snare"]).contains(best_stays)
+  expect game.play(["muffle cymbal 2 1", "pull cymbal 2 1"]).contains(best_stays)
   expect game.play(["tunes"]).contains("restored with 3 pins, unaided\n")
 }
 
