@@ -607,6 +607,7 @@ type Step =
   | place_next_of_solution
   | place_solution
   | place_spare
+  | pull_spare
   | pull_oldest
   | undo
   | clear
@@ -641,11 +642,22 @@ fn Model.best(self, card: Str) -> Score? {
   @wins.filter(win => win.0 == card).map(win => win.1).min()
 }
 
-fn Model.score_move(edit self, reply: Str) {
+fn Model.score_move(edit self, reply: Str, is_undo: Bool = false) {
   best = @best(@card)
-  if model_slip(@solution(), @placed()) is none {
-    had = if @answered.has(@card) { 2 } else if @hinted.has(@card) { 1 } else { 0 }
-    @wins.push((@card, (had, @placed().size)))
+  is_won = model_slip(@solution(), @placed()) is none
+  had = if @answered.has(@card) { 2 } else if @hinted.has(@card) { 1 } else { 0 }
+  if is_won { @wins.push((@card, (had, @placed().size))) }
+
+  if is_won
+      and not is_undo
+      and best is some((least, pins))
+      and @placed().size < pins
+      and had > least {
+    expect reply.ends_with(
+      "\nYour best stays at {pins} pins, which took less help.\nType next for another tune."
+    )
+  } else {
+    expect not reply.contains("Your best")
   }
 
   if best is some((_, pins)) and @best(@card) != best {
@@ -776,7 +788,7 @@ fn Model.undo(edit self) {
   } else {
     _ = @positions[@card].pop()
     @expect_board(reply)
-    @score_move(reply)
+    @score_move(reply, is_undo: true)
   }
 }
 
@@ -837,6 +849,9 @@ fn Model.take_step(edit self, step: Step) {
     }
     :place_solution => for pin in @solution() { @place(pin.action, [pin.hole]) }
     :place_spare => @place(:muffle, holes_at(:cymbal, 0, [0]))
+    :pull_spare => if @placed().first_where(pin => not @solution().has(pin)) is some(pin) {
+      @pull([pin.hole])
+    }
     :pull_oldest => if @placed().first() is some(pin) { @pull([pin.hole]) }
     :undo => @undo()
     :clear => @move("clear", [], @drum)
@@ -868,6 +883,19 @@ test "a session agrees with a plain model" (steps: List<Step>) {
 test "a long session agrees with a plain model" (steps: [Step; 60]) {
   var model = Model {}
   for step in steps { model.take_step(step) }
+  model.expect_lists()
+}
+
+// Few generated sessions win a card twice, so these start from a win that can be shortened.
+test "a session that trims a win agrees with a plain model" (rounds: [[Step; 2]; 3]) {
+  var model = Model {}
+  model.take_step(:random(0))
+  model.place(:muffle, holes_at(:cymbal, 0, [0, 1]))
+  model.take_step(:place_solution)
+  for [before, after] in rounds {
+    for step in [before, :pull_spare, after] { model.take_step(step) }
+  }
+
   model.expect_lists()
 }
 
