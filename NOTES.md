@@ -73,6 +73,9 @@ None.
   that's refused, or is on a drum that the card never plays, leaves the card's help as it was.
 - A `pull` or a `fill` that wins can set a record. An `undo` never does, since that win was counted
   when it was first made.
+- A move that wins with fewer pins than the record, but more help, gets "Your best stays at 3 pins,
+  which took less help." just above "Type next for another tune." Every such move does, even a
+  repeat, but no other reply, and never an `undo`.
 - Without `--save`, work on each card is kept until the program ends.
 - The file is written only when something that it holds has changed, so a read-only file fails at
   the first change. Turning to another card is a change, and so is a hint or `answer` that raises

@@ -48,6 +48,7 @@ right. If that drum only drifts against the card in a later round, the board dra
 
 Each card remembers the most help that you've had on it: none, hints, or the answer. Its record is
 your best win, where less help is better, and then fewer pins. `tunes` and `attic` show the records.
+If a move wins with fewer pins than the record but more help, its reply says why the record stays.
 
 `fill` counts as the answer, even if you undo it, unless the card never plays that drum. It's
 refused if the drum already matches the card, or if the answer's pins won't fit the budget. To make
@@ -150,8 +151,8 @@ solution" is the one that each card is made from.
   plain model, on generated positions of the ten tunes. They type `show` after a hint that names a
   beat and look for its mark, and they take the printed advice on a move over the budget. The news
   of a win, `answer` and the layout of the list of tunes are tried on examples.
-- The records in `tunes` and `attic`, the attic's order and "That beats your best". Generated
-  sessions, with restarts from the saved game, compare these with a plain model.
+- The records in `tunes` and `attic`, the attic's order, "That beats your best" and "Your best
+  stays". Generated sessions, with restarts from the saved game, compare these with a plain model.
 - That each change reaches the disk before its reply and is there at the next start, that no file is
   touched without `--save`, and that a damaged or unreadable file is refused. Simulations try a
   kill, a power cut and a failing disk at each step of a save.

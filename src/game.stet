@@ -244,7 +244,7 @@ fn Game.obey(edit self, order: Command) -> List<Text> {
     }
   }
 
-  @position(beaten: if @attempt.record == best { none } else { best })
+  @position(best: if order is :undo { none } else { best })
 }
 
 fn Game.explain(self, refusal: Refusal) -> Text {
@@ -307,15 +307,15 @@ fn Game.opening(self) -> List<Text> {
   ["== {title} ({@attempt.puzzle.card.length()} beats) ==", blurb, ""] + @position()
 }
 
-// `beaten` is the record that a move has just replaced.
-fn Game.position(self, beaten: Win? = none) -> List<Text> {
+// `best` is the record that a move has just been scored against.
+fn Game.position(self, best: Win? = none) -> List<Text> {
   var lines = board.draw(@attempt, @adviser.drum)
-  if @attempt.is_won() { lines += victory(@attempt, beaten) }
+  if @attempt.is_won() { lines += victory(@attempt, best) }
   if @adviser.nudge(@attempt) is some(nudge) { lines.push(nudge) }
   lines
 }
 
-fn victory(attempt: Attempt, beaten: Win? = none) -> List<Text> {
+fn victory(attempt: Attempt, best: Win? = none) -> List<Text> {
   proved require every drum: Drum { agree_forever(attempt.puzzle.card, attempt.wheels, drum) }
 
   cycle = attempt.wheels.cycle(attempt.puzzle.card.length())
@@ -332,8 +332,12 @@ fn victory(attempt: Attempt, beaten: Win? = none) -> List<Text> {
     lines.push("The organ's builder needed {known} pins. You've done better!")
   }
 
-  if beaten is some(win) {
-    lines.push("That beats your best of {win.wheels.pins.size} pins.")
+  if best is some(win) {
+    if attempt.record != win {
+      lines.push("That beats your best of {win.wheels.pins.size} pins.")
+    } else if used < win.wheels.pins.size {
+      lines.push("Your best stays at {win.wheels.pins.size} pins, which took less help.")
+    }
   }
 
   lines + ["Type next for another tune."]
