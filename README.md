@@ -50,6 +50,9 @@ Each card remembers the most help that you've had on it: none, hints, or the ans
 your best win, where less help is better, and then fewer pins. `tunes` and `attic` show the records.
 If a move wins with fewer pins than the record but more help, its reply says why the record stays.
 
+Different numbers can give the same random card, mostly easy ones. Help and records go by the
+number, so the same card under another number starts afresh.
+
 `fill` counts as the answer, even if you undo it, unless the card never plays that drum. It's
 refused if the drum already matches the card, or if the answer's pins won't fit the budget. To make
 room, pull pins from the other drums.
