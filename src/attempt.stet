@@ -180,7 +180,10 @@ pub fn Attempt.place(edit self, pins: [Pin]) {
 
   // A move over the budget gets a remedy, which never asks for more pins than there are to pull.
   spec others = before.pins.filter(other => pins.all(pin => pin.hole != other.hole))
-  claim if needed > @puzzle.budget { fails :over_budget(total, _) and total == needed }
+  claim if needed > @puzzle.budget {
+    fails :over_budget(total, :name_fewer | :pull_others(_)) and total == needed
+  }
+
   claim (fails :over_budget(_, :name_fewer)) == (pins.size > @puzzle.budget)
   claim if fails :over_budget(_, :pull_others(count)) {
     count == needed - @puzzle.budget and 1 <= count <= others.size
