@@ -17,7 +17,7 @@ None.
 9. The board never lies: it never says that beats match when they don't. If my wheels are wrong, it
    shows a wrong beat.
 10. A hint never spoils a finished drum while any finished drum has a pin that it can do without.
-    Even then it's a last resort: I'm out of pins, and the wrong drums have only the answer's.
+    It does so only when I'm out of pins, and the wrong drums have none but the answer's.
 11. The card is a loop, and has to come back into step too. A 5-wheel on a 12-beat card is judged
     over 60 beats, and a lone 3-wheel over all 12.
 12. It's the pin that strikes or muffles, so one wheel can carry both kinds, for any of the drums.
