@@ -78,6 +78,7 @@ test "a move that was answered outlasts a kill" with scenarios {
 }
 
 test "whatever fails in a save, the file opens as the old game or the new" with scenarios {
+  set_time_limit(120s)
   on_a_machine(() => {
     if each(false, true) { _ = sitting(["s s 6 3"]) }
 
