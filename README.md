@@ -46,12 +46,16 @@ right. If that drum only drifts against the card in a later round, the board dra
 | `attic` | list your work on random cards |
 | `show`, `help`, `quit` | draw the board, list the commands, or leave |
 
+Every tune is open from the start, and each card keeps its pins while you're away from it. Any wheels
+that play the card win. Hints and `answer` cost no pins.
+
 Each card remembers the most help that you've had on it: none, hints, or the answer. Its record is
 your best win, where less help is better, and then fewer pins. `tunes` and `attic` show the records.
 If a move wins with fewer pins than the record but more help, its reply says why the record stays.
 
 Different numbers can give the same random card, mostly easy ones. Help and records go by the
-number, so the same card under another number starts afresh.
+number, so the same card under another number starts afresh. A random card may also give two drums the
+same part, again mostly on easy cards. That stays, since every number keeps its card.
 
 `fill` counts as the answer, even if you undo it, unless the card never plays that drum. It's
 refused if the drum already matches the card, or if the answer's pins won't fit the budget. To make
