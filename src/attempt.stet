@@ -2,7 +2,7 @@
 import ./card { agree_forever }
 import ./puzzle { Puzzle }
 import ./wheels { Drum, Hole, Pin, Wheels }
-import ./win { Help, Win }
+import ./win { Help, Standing, Win }
 
 pub type Attempt {
   pub readonly puzzle: Puzzle,
@@ -125,7 +125,13 @@ pub spec fn is_scored(before: Attempt, after: Attempt) -> Bool {
 }
 
 // Every move goes through here, so that it's held to the budget, is scored and can be undone.
-fn Attempt.move_to(edit self, take next: Wheels, pins_placed: Size = 0, help: Help = :unaided) {
+// Returns how the win stands against the record, or none if the move doesn't win.
+fn Attempt.move_to(
+  edit self,
+  take next: Wheels,
+  pins_placed: Size = 0,
+  help: Help = :unaided,
+) -> Standing? {
   claim succeeds == (old next.pins.size <= @puzzle.budget and old next != old @wheels)
   claim if succeeds {
     @wheels == old next and is_helped_move(help, old self, self)
@@ -144,9 +150,12 @@ fn Attempt.move_to(edit self, take next: Wheels, pins_placed: Size = 0, help: He
   if next == @wheels { fail Refusal.no_change }
   @note_help(help)
   @past.push(replace(edit @wheels, next))
-  if sets_record(@wheels, @puzzle, @help, @record) {
-    @record = Win { wheels: @wheels, help: @help }
-  }
+  if not @puzzle.card.is_played_by(@wheels) { return none }
+
+  win = Win { wheels: @wheels, help: @help }
+  standing = win.standing(@record)
+  if standing is :first_win | :beats_record(_) { @record = win }
+  standing
 }
 
 // How many pins the wheels would carry with these too, if each is for a different hole.
@@ -163,7 +172,7 @@ pub spec fn are_placed(pins: [Pin], before: Wheels, after: Wheels) -> Bool {
 }
 
 // Places all of these pins, or none of them.
-pub fn Attempt.place(edit self, pins: [Pin]) {
+pub fn Attempt.place(edit self, pins: [Pin]) -> ignorable Standing? {
   proved require pins.all_distinct(pin => pin.hole)
   spec before = old @wheels
   spec needed = pins_needed(before, pins)
@@ -226,7 +235,7 @@ pub spec fn are_emptied(holes: [Hole], before: Wheels, after: Wheels) -> Bool {
 }
 
 // Empties all of these holes, or none of them.
-pub fn Attempt.pull(edit self, holes: [Hole]) {
+pub fn Attempt.pull(edit self, holes: [Hole]) -> ignorable Standing? {
   proved require holes.all_distinct(hole => hole)
   spec before = old @wheels
   claim succeeds == (not holes.is_empty() and holes.all(hole => before.is_filled(hole)))
@@ -280,7 +289,7 @@ pub spec fn is_fill(drum: Drum, before: Attempt, after: Attempt) -> Bool {
 }
 
 // Swaps this drum's pins for the known solution's.
-pub fn Attempt.fill(edit self, drum: Drum) {
+pub fn Attempt.fill(edit self, drum: Drum) -> ignorable Standing? {
   spec before = old self
   claim succeeds == before.can_fill(drum)
   claim if succeeds {
@@ -325,7 +334,7 @@ pub fn Attempt.fill(edit self, drum: Drum) {
   @move_to(next, help: if @puzzle.card.drums().has(drum) { :answer } else { :unaided })
 }
 
-pub fn Attempt.clear(edit self) {
+pub fn Attempt.clear(edit self) -> ignorable Standing? {
   claim @wheels.pins.is_empty()
   claim fails == (old @wheels).pins.is_empty()
   claim if succeeds {

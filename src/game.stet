@@ -13,7 +13,7 @@ import ./composer { Level }
 import ./puzzle { Puzzle }
 import ./tunes
 import ./wheels { Drum }
-import ./win { Win }
+import ./win { Standing }
 
 const introduction = """
   WHEELS FOR THE BAND ORGAN
@@ -210,41 +210,47 @@ fn Game.obey(edit self, order: Command) -> List<Text> {
   // The first hint after a change of cards is only a clue.
   claim if @source != old @source { @adviser.is_fresh() }
 
-  best = @attempt.record
   match order {
     :place(pins) => {
-      @attempt.place(pins)
+      standing = @attempt.place(pins)
       if pins.last() is some(pin) { @adviser.listen_to(pin.hole.drum) }
+      @position(standing)
     }
     :pull(holes) => {
-      @attempt.pull(holes)
+      standing = @attempt.pull(holes)
       if holes.last() is some(hole) { @adviser.listen_to(hole.drum) }
+      @position(standing)
     }
     :fill(drum) => {
-      @attempt.fill(drum)
+      standing = @attempt.fill(drum)
       @adviser.listen_to(drum)
+      @position(standing)
     }
-    :undo => @attempt.undo()
-    :clear => @attempt.clear()
-    :show => return @opening()
-    :fold(drum, size) => return board.fold(@attempt, drum, size)
-    :hint(none) => return @adviser.ask(edit @attempt)
-    :hint(some(drum)) => return @adviser.ask_about(edit @attempt, drum)
-    :answer => return @answer()
-    :list_tunes => return @contents()
-    :open_tune(index) => return @turn_to(:tune(index))
-    :compose(level, some(number)) => return @turn_to(:composed(level, number))
-    :compose(level, none) => return @turn_to(@fresh_card(level))
-    :list_attic => return @attic()
-    :next => return @turn_to(@following())
-    :help => return [help]
+    :clear => {
+      standing = @attempt.clear()
+      @position(standing)
+    }
+    :undo => {
+      @attempt.undo()
+      @position()
+    }
+    :show => @opening()
+    :fold(drum, size) => board.fold(@attempt, drum, size)
+    :hint(none) => @adviser.ask(edit @attempt)
+    :hint(some(drum)) => @adviser.ask_about(edit @attempt, drum)
+    :answer => @answer()
+    :list_tunes => @contents()
+    :open_tune(index) => @turn_to(:tune(index))
+    :compose(level, some(number)) => @turn_to(:composed(level, number))
+    :compose(level, none) => @turn_to(@fresh_card(level))
+    :list_attic => @attic()
+    :next => @turn_to(@following())
+    :help => [help]
     :quit => {
       @is_over = true
-      return ["The organ winds down. Good night!"]
+      ["The organ winds down. Good night!"]
     }
   }
-
-  @position(best: if order is :undo { none } else { best })
 }
 
 fn Game.explain(self, refusal: Refusal) -> Text {
@@ -307,15 +313,15 @@ fn Game.opening(self) -> List<Text> {
   ["== {title} ({@attempt.puzzle.card.length()} beats) ==", blurb, ""] + @position()
 }
 
-// `best` is the record that a move has just been scored against.
-fn Game.position(self, best: Win? = none) -> List<Text> {
-  var lines = board.draw(@attempt, @adviser.drum)
-  if @attempt.is_won() { lines += victory(@attempt, best) }
-  if @adviser.nudge(@attempt) is some(nudge) { lines.push(nudge) }
-  lines
+// The board, and under it a nudge or the news of a win. Only a move that has just won has a
+// standing.
+fn Game.position(self, standing: Standing? = none) -> List<Text> {
+  lines = board.draw(@attempt, @adviser.drum)
+  nudge = @adviser.nudge(@attempt) else return lines + victory(@attempt, standing)
+  lines + [nudge]
 }
 
-fn victory(attempt: Attempt, best: Win? = none) -> List<Text> {
+fn victory(attempt: Attempt, standing: Standing?) -> List<Text> {
   proved require every drum: Drum { agree_forever(attempt.puzzle.card, attempt.wheels, drum) }
 
   cycle = attempt.wheels.cycle(attempt.puzzle.card.length())
@@ -332,12 +338,11 @@ fn victory(attempt: Attempt, best: Win? = none) -> List<Text> {
     lines.push("The organ's builder needed {known} pins. You've done better!")
   }
 
-  if best is some(win) {
-    if attempt.record != win {
-      lines.push("That beats your best of {win.wheels.pins.size} pins.")
-    } else if used < win.wheels.pins.size {
-      lines.push("Your best stays at {win.wheels.pins.size} pins, which took less help.")
-    }
+  match standing {
+    some(:beats_record(pins)) => lines.push("That beats your best of {pins} pins.")
+    some(:shorter_with_more_help(pins)) =>
+      lines.push("Your best stays at {pins} pins, which took less help.")
+    some(:first_win | :no_better) | none => {}
   }
 
   lines + ["Type next for another tune."]

@@ -1,7 +1,7 @@
 import ./helpers { Position, model_cycle, model_drum_slip, model_followed, model_slip }
 import ./hint { Hint }
 import ./wheels { Action, Hole, Pin, Wheels, strike }
-import ./win { Help }
+import ./win { Help, Win }
 
 // Plays these lines, and returns the reply to the last.
 fn Game.play(edit self, lines: [Str]) -> Text {
@@ -45,8 +45,8 @@ test "a win with a spare pin says that there's a shorter way" {
 
 test "a win with fewer pins than the known solution is praised" {
   var attempt = Attempt.new(Puzzle.new(Wheels.of([strike(:bass, 4, 1), strike(:bass, 4, 3)]), 0))
-  attempt.place([strike(:bass, 2, 1)])
-  expect victory(attempt).has("The organ's builder needed 2 pins. You've done better!")
+  standing = attempt.place([strike(:bass, 2, 1)])
+  expect victory(attempt, standing).has("The organ's builder needed 2 pins. You've done better!")
 }
 
 test "a win counts the beats until the player's own wheels are back in step too" {

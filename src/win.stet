@@ -18,3 +18,17 @@ pub fn Win.beats(self, other: Win) -> Bool {
 
   (Int(@help), @wheels.pins.size) < (Int(other.help), other.wheels.pins.size)
 }
+
+// How a win compares with the record that its card had. `pins` is how many that record took.
+pub type Standing =
+  | first_win
+  | beats_record(pins: Size)
+  | shorter_with_more_help(pins: Size)
+  | no_better
+
+pub fn Win.standing(self, record: Win?) -> Standing {
+  best = record else return :first_win
+  pins = best.wheels.pins.size
+  if @beats(best) { return :beats_record(pins) }
+  if @wheels.pins.size < pins { :shorter_with_more_help(pins) } else { :no_better }
+}
