@@ -8,55 +8,13 @@ import ./attempt {
 }
 import ./board
 import ./card { agree_forever }
-import ./command { Command, Mistake, TuneIndex, line_to_place }
+import ./command { Command, Mistake }
 import ./composer { Level }
-import ./puzzle { Puzzle }
+import ./replies
+import ./source { Source }
 import ./tunes
 import ./wheels { Drum }
 import ./win { Standing }
-
-const introduction = """
-  WHEELS FOR THE BAND ORGAN
-
-  The carousel's organ has lost the punched card that played its drums. You have
-  a drawing of the card, a rack of wheels with 2 to 12 notches, and a few pins.
-  Each wheel turns one notch per beat. A pin either strikes a drum or muffles it,
-  and a muffle always wins. Make the wheels play the card, round and round.
-
-  Type help to see the commands.
-  """
-
-const help = """
-  strike DRUM WHEEL NOTCH...  put in striking pins, as in: strike bass 4 1
-  muffle DRUM WHEEL NOTCH...  put in muffling pins, as in: muffle snare 5 2 3
-  pull DRUM WHEEL NOTCH...    take pins out
-  undo, clear                 take back a move, or take out every pin
-  show                        draw the card again (an empty line does too)
-  fold DRUM WHEEL             wrap the card around a wheel, to look for columns
-  hint, hint DRUM             get a clue, and ask again for the move
-  answer                      give away a solution
-  fill DRUM                   put in the answer's pins for one drum
-  tunes, tune N, next         list the tunes, or turn to another
-  random LEVEL [NUMBER]       make up an easy, medium or hard card
-  attic                       list your work on random cards
-  quit                        leave the fair
-
-  A pin at notch 2 of wheel 5 acts on beats 2, 7, 12 and so on, for ever.
-  Short forms work too: s b 4 1, m s 5 2, p c 3 1.
-
-  x  the drum sounds       o  struck, but muffled     .  silence
-  s  a striking pin        m  a muffling pin          ^  a wrong beat
-  """
-
-// Where a puzzle comes from.
-type Source = tune(TuneIndex) | composed(Level, number: Int)
-
-fn Source.puzzle(self) -> Puzzle {
-  match self {
-    :tune(index) => tunes.book[index].puzzle()
-    :composed(level, number) => composer.compose(level, number)
-  }
-}
 
 pub type Game {
   source: Source,
@@ -138,7 +96,7 @@ pub fn Game.resume(saved: Saved, seed: u64 = 0) -> Game? {
   Game { source: saved.source, attempt, shelf, rng: random.new(seed) }
 }
 
-pub fn Game.welcome(self) -> List<Text> { [introduction, ""] + @opening() }
+pub fn Game.welcome(self) -> List<Text> { [replies.introduction, ""] + @opening() }
 
 // Answers one line from the player.
 pub fn Game.respond(edit self, line: Str) -> List<Text> {
@@ -148,7 +106,7 @@ pub fn Game.respond(edit self, line: Str) -> List<Text> {
   @obey(command.parse(line)) catch e {
     match e {
       Mistake(mistake) => [mistake.message]
-      Refusal(refusal) => [@explain(refusal)]
+      Refusal(refusal) => [replies.explain(refusal, @attempt.puzzle.budget)]
     }
   }
 }
@@ -238,38 +196,21 @@ fn Game.obey(edit self, order: Command) -> List<Text> {
     :fold(drum, size) => board.fold(@attempt, drum, size)
     :hint(none) => @adviser.ask(edit @attempt)
     :hint(some(drum)) => @adviser.ask_about(edit @attempt, drum)
-    :answer => @answer()
+    :answer => {
+      @attempt.note_help(:answer)
+      replies.answer(@attempt.puzzle)
+    }
     :list_tunes => @contents()
     :open_tune(index) => @turn_to(:tune(index))
     :compose(level, some(number)) => @turn_to(:composed(level, number))
     :compose(level, none) => @turn_to(@fresh_card(level))
     :list_attic => @attic()
     :next => @turn_to(@following())
-    :help => [help]
+    :help => [replies.help]
     :quit => {
       @is_over = true
-      ["The organ winds down. Good night!"]
+      [replies.farewell]
     }
-  }
-}
-
-fn Game.explain(self, refusal: Refusal) -> Text {
-  match refusal {
-    :over_budget(needed, remedy) => {
-      advice = match remedy {
-        :name_fewer => "Name fewer notches."
-        :pull_others(count) => "Pull {count.with_noun("other pin", "other pins")} first."
-        :pull_other_drums(count) =>
-          "Pull {count.with_noun("pin", "pins")} from the other drums first."
-      }
-
-      "That makes {needed} pins, and you have only {@attempt.puzzle.budget}. {advice}"
-    }
-    :empty_hole(hole) =>
-      "There's no {hole.drum.name} pin at notch {hole.notch + 1} of wheel {hole.size}."
-    :already_matches(drum) => "The {drum.name} already matches the card."
-    :no_change => "The wheels are already that way."
-    :nothing_to_undo => "There's nothing to undo."
   }
 }
 
@@ -303,55 +244,14 @@ fn Game.turn_to(edit self, source: Source) -> List<Text> {
   @opening()
 }
 
-fn Game.opening(self) -> List<Text> {
-  (title, blurb) = match @source {
-    :tune(index) => ("Tune {index + 1}: {tunes.book[index].title}", tunes.book[index].blurb)
-    :composed(level, number) =>
-      ("A card from the attic", "To find it again: random {level.name} {number}")
-  }
-
-  ["== {title} ({@attempt.puzzle.card.length()} beats) ==", blurb, ""] + @position()
-}
+fn Game.opening(self) -> List<Text> { replies.heading(@source, @attempt.puzzle) + @position() }
 
 // The board, and under it a nudge or the news of a win. Only a move that has just won has a
 // standing.
 fn Game.position(self, standing: Standing? = none) -> List<Text> {
   lines = board.draw(@attempt, @adviser.drum)
-  nudge = @adviser.nudge(@attempt) else return lines + victory(@attempt, standing)
+  nudge = @adviser.nudge(@attempt) else return lines + replies.victory(@attempt, standing)
   lines + [nudge]
-}
-
-fn victory(attempt: Attempt, standing: Standing?) -> List<Text> {
-  proved require every drum: Drum { agree_forever(attempt.puzzle.card, attempt.wheels, drum) }
-
-  cycle = attempt.wheels.cycle(attempt.puzzle.card.length())
-  known = attempt.puzzle.known.pins.size
-  used = attempt.wheels.pins.size
-  var lines: List<Text> = [
-    "*** The carousel turns! All {cycle} beats match, and round they go again. ***",
-  ]
-  if used > known {
-    lines.push("It can be done with {known} pins, if you care to try.")
-  }
-
-  if used < known {
-    lines.push("The organ's builder needed {known} pins. You've done better!")
-  }
-
-  match standing {
-    some(:beats_record(pins)) => lines.push("That beats your best of {pins} pins.")
-    some(:shorter_with_more_help(pins)) =>
-      lines.push("Your best stays at {pins} pins, which took less help.")
-    some(:first_win | :no_better) | none => {}
-  }
-
-  lines + ["Type next for another tune."]
-}
-
-fn Game.answer(edit self) -> List<Text> {
-  @attempt.note_help(:answer)
-  ["One solution, starting from empty wheels:"]
-    + @attempt.puzzle.known.pins.map(pin => "  {line_to_place(pin)}")
 }
 
 fn progress(attempt: Attempt) -> Text {

@@ -1,5 +1,7 @@
+import ./command { TuneIndex, line_to_place }
 import ./helpers { Position, model_cycle, model_drum_slip, model_followed, model_slip }
 import ./hint { Hint }
+import ./puzzle { Puzzle }
 import ./wheels { Action, Hole, Pin, Wheels, strike }
 import ./win { Help, Win }
 
@@ -46,7 +48,8 @@ test "a win with a spare pin says that there's a shorter way" {
 test "a win with fewer pins than the known solution is praised" {
   var attempt = Attempt.new(Puzzle.new(Wheels.of([strike(:bass, 4, 1), strike(:bass, 4, 3)]), 0))
   standing = attempt.place([strike(:bass, 2, 1)])
-  expect victory(attempt, standing).has("The organ's builder needed 2 pins. You've done better!")
+  expect replies.victory(attempt, standing)
+    .has("The organ's builder needed 2 pins. You've done better!")
 }
 
 test "a win counts the beats until the player's own wheels are back in step too" {
@@ -805,7 +808,7 @@ fn Model.turn_to(edit self, line: Str) {
 fn Model.restart(edit self) {
   saved = bytes.try_decode<Saved>(bytes.encode(@game.saved())) else panic("it can't be read")
   resumed = Game.resume(saved) else panic("it's refused")
-  expect resumed.welcome().join("\n") == introduction + "\n\n" + @game.play([@card])
+  expect resumed.welcome().join("\n") == replies.introduction + "\n\n" + @game.play([@card])
   @game = resumed
   @drum = :bass
   @last_hint = none
