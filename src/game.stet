@@ -1,99 +1,50 @@
 // A sitting at the organ: takes the player's commands, and gives back the lines to print.
-import bytes { Bytes }
 import random { Rng }
 import ./adviser { Adviser }
 import ./attempt {
-  Attempt, Refusal, Work, are_emptied, are_placed, is_fill, is_helped, is_move, is_scored,
-  pins_needed,
+  Refusal, are_emptied, are_placed, is_fill, is_helped, is_move, is_scored, pins_needed,
 }
 import ./board
 import ./card { agree_forever }
 import ./command { Command, Mistake }
 import ./composer { Level }
 import ./replies
+import ./shelf { Saved, Shelf }
 import ./source { Source }
 import ./tunes
-import ./wheels { Drum }
 import ./win { Standing }
 
 pub type Game {
-  source: Source,
-  attempt: Attempt,
+  pub readonly shelf: Shelf,
   adviser: Adviser = Adviser.new(),
-  shelf: Map<Source, Attempt> = Map(),  // the work on other cards, kept for when the player returns
   rng: Rng,
   pub readonly is_over: Bool = false,
 }
-  // Work is never filed under another card's name.
-  claim @attempt.puzzle == @source.puzzle()
-  claim every source, attempt in @shelf { attempt.puzzle == source.puzzle() }
-  claim not @shelf.has(@source)
-
-// The player's work on a card, or none if they've never turned to it.
-spec fn Game.work_on(self, source: Source) -> Attempt? {
-  if source == @source { @attempt } else { @shelf.get(source) }
-}
 
 // The seed only picks the numbers of random cards.
-pub fn Game.new(seed: u64 = 0) -> Game {
-  source = Source.tune(0)
-  Game { source, attempt: Attempt.new(source.puzzle()), rng: random.new(seed) }
-}
-
-// What's kept between sittings. A card is saved by its source, so a tune's place in the book and
-// the card that a number gives must never change.
-pub type Saved { source: Source, work: Work, shelf: Map<Source, Work> }
-
-pub Saved is Bytes { is_saved = true }
-
-// It has the card that the player is on, and the work on just the cards that they've turned to.
-pub spec fn Saved.holds(self, game: Game) -> Bool {
-  @source == game.source and @work == game.attempt.work() and every source: Source {
-    if game.shelf.get(source) is some(attempt) {
-      @shelf.get(source) == attempt.work()
-    } else {
-      not @shelf.has(source)
-    }
-  }
-}
+pub fn Game.new(seed: u64 = 0) -> Game { Game { shelf: Shelf.new(), rng: random.new(seed) } }
 
 // It's the other game just after turning to its card, but for the numbers of fresh random cards.
 pub spec fn Game.carries_on(self, other: Game) -> Bool {
-  @source == other.source
-    and @adviser == Adviser.new()
-    and not @is_over
-    and every source: Source { @work_on(source) == other.work_on(source) }
+  @shelf.is_like(other.shelf) and @adviser == Adviser.new() and not @is_over
 }
 
 pub fn Game.saved(self) -> Saved {
-  claim result.holds(self)
+  claim result.holds(@shelf)
 
-  var shelf = Map<Source, Work>()
-  for source, attempt in @shelf { shelf[source] = attempt.work() }
-  Saved { source: @source, work: @attempt.work(), shelf }
+  @shelf.saved()
 }
 
 // Returns none if the saved game breaks a rule.
 pub fn Game.resume(saved: Saved, seed: u64 = 0) -> Game? {
-  claim if result is some(resumed) { saved.holds(resumed) }
+  claim if result is some(resumed) { saved.holds(resumed.shelf) }
 
   // A real game is never refused, and nothing of it is lost.
   claim every real: Game {
-    if saved.holds(real) { result is some(resumed) and resumed.carries_on(real) }
+    if saved.holds(real.shelf) { result is some(resumed) and resumed.carries_on(real) }
   }
 
-  if saved.shelf.has(saved.source) { return none }
-  var shelf = Map<Source, Attempt>()
-  for source, work in saved.shelf {
-    invariant every done, resumed in shelf {
-      resumed.puzzle == done.puzzle() and saved.shelf.get(done) == resumed.work()
-    }
-
-    shelf[source] = try Attempt.resume(source.puzzle(), work)
-  }
-
-  attempt = try Attempt.resume(saved.source.puzzle(), saved.work)
-  Game { source: saved.source, attempt, shelf, rng: random.new(seed) }
+  Game { shelf: try Shelf.resume(saved), rng: random.new(seed) }
 }
 
 pub fn Game.welcome(self) -> List<Text> { [replies.introduction, ""] + @opening() }
@@ -106,7 +57,7 @@ pub fn Game.respond(edit self, line: Str) -> List<Text> {
   @obey(command.parse(line)) catch e {
     match e {
       Mistake(mistake) => [mistake.message]
-      Refusal(refusal) => [replies.explain(refusal, @attempt.puzzle.budget)]
+      Refusal(refusal) => [replies.explain(refusal, @shelf.current().puzzle.budget)]
     }
   }
 }
@@ -118,7 +69,7 @@ fn Game.obey(edit self, order: Command) -> List<Text> {
   claim if fails { identical(self, old self) }
 
   // Only a move can be refused, and only for these reasons.
-  spec before = old @attempt
+  spec before = (old @shelf).current()
   claim succeeds == match order {
     :place(pins) => pins_needed(before.wheels, pins) <= before.puzzle.budget
       and pins.any(pin => not before.wheels.pins.has(pin))
@@ -133,72 +84,73 @@ fn Game.obey(edit self, order: Command) -> List<Text> {
   // wrong. No other command touches the work on this card.
   claim if succeeds {
     match order {
-      :place(pins) => is_move(before, @attempt) and are_placed(pins, before.wheels, @attempt.wheels)
-      :pull(holes) =>
-        is_move(before, @attempt) and are_emptied(holes, before.wheels, @attempt.wheels)
-      :fill(drum) =>
-        is_fill(drum, before, @attempt) and agree_forever(before.puzzle.card, @attempt.wheels, drum)
-      :undo => is_move(@attempt, before)
-      :clear => is_move(before, @attempt) and @attempt.wheels.pins.is_empty()
-      :answer => is_helped(:answer, before, @attempt)
-      :hint(none) if not before.is_won() => is_helped(:hints, before, @attempt)
+      :place(pins) => is_move(before, @shelf.current())
+        and are_placed(pins, before.wheels, @shelf.current().wheels)
+      :pull(holes) => is_move(before, @shelf.current())
+        and are_emptied(holes, before.wheels, @shelf.current().wheels)
+      :fill(drum) => is_fill(drum, before, @shelf.current())
+        and agree_forever(before.puzzle.card, @shelf.current().wheels, drum)
+      :undo => is_move(@shelf.current(), before)
+      :clear => is_move(before, @shelf.current()) and @shelf.current().wheels.pins.is_empty()
+      :answer => is_helped(:answer, before, @shelf.current())
+      :hint(none) if not before.is_won() => is_helped(:hints, before, @shelf.current())
       :hint(some(drum)) if not agree_forever(before.puzzle.card, before.wheels, drum) =>
-        is_helped(:hints, before, @attempt)
-      else => @work_on(old @source) == before
+        is_helped(:hints, before, @shelf.current())
+      else => @shelf.work_on(old @shelf.source) == before
     }
   }
 
   // A move that wins is scored, and no command makes a record worse.
   claim if order is :place(_) | :pull(_) | :fill(_) | :clear {
-    if succeeds { is_scored(before, @attempt) }
+    if succeeds { is_scored(before, @shelf.current()) }
   }
 
-  claim if order is :undo { @attempt.record == before.record }
+  claim if order is :undo { @shelf.current().record == before.record }
   claim if before.record is some(best) {
-    @work_on(old @source)?.record is some(kept) and not best.beats(kept)
+    @shelf.work_on(old @shelf.source)?.record is some(kept) and not best.beats(kept)
   }
 
   // No command touches the work on another.
   claim every source: Source {
-    if source != old @source and (old self).work_on(source) is some(work) {
-      @work_on(source) == work
+    if source != old @shelf.source and (old @shelf).work_on(source) is some(work) {
+      @shelf.work_on(source) == work
     }
   }
 
   // The first hint after a change of cards is only a clue.
-  claim if @source != old @source { @adviser.is_fresh() }
+  claim if @shelf.source != old @shelf.source { @adviser.is_fresh() }
 
   match order {
     :place(pins) => {
-      standing = @attempt.place(pins)
+      standing = @shelf.current().place(pins)
       if pins.last() is some(pin) { @adviser.listen_to(pin.hole.drum) }
       @position(standing)
     }
     :pull(holes) => {
-      standing = @attempt.pull(holes)
+      standing = @shelf.current().pull(holes)
       if holes.last() is some(hole) { @adviser.listen_to(hole.drum) }
       @position(standing)
     }
     :fill(drum) => {
-      standing = @attempt.fill(drum)
+      standing = @shelf.current().fill(drum)
       @adviser.listen_to(drum)
       @position(standing)
     }
     :clear => {
-      standing = @attempt.clear()
+      standing = @shelf.current().clear()
       @position(standing)
     }
     :undo => {
-      @attempt.undo()
+      @shelf.current().undo()
       @position()
     }
     :show => @opening()
-    :fold(drum, size) => board.fold(@attempt, drum, size)
-    :hint(none) => @adviser.ask(edit @attempt)
-    :hint(some(drum)) => @adviser.ask_about(edit @attempt, drum)
+    :fold(drum, size) => board.fold(@shelf.current(), drum, size)
+    :hint(none) => @adviser.ask(edit @shelf.current())
+    :hint(some(drum)) => @adviser.ask_about(edit @shelf.current(), drum)
     :answer => {
-      @attempt.note_help(:answer)
-      replies.answer(@attempt.puzzle)
+      @shelf.current().note_help(:answer)
+      replies.answer(@shelf.current().puzzle)
     }
     :list_tunes => @contents()
     :open_tune(index) => @turn_to(:tune(index))
@@ -219,7 +171,7 @@ fn Game.fresh_card(edit self, level: Level) -> Source { :composed(level, @rng.be
 
 // After the book's last tune come random cards.
 fn Game.following(edit self) -> Source {
-  match @source {
+  match @shelf.source {
     :tune(index) if index + 1 < tunes.book.size => :tune(index + 1)
     :tune(_) => @fresh_card(:hard)
     :composed(level, _) => @fresh_card(level)
@@ -227,34 +179,34 @@ fn Game.following(edit self) -> Source {
 }
 
 fn Game.turn_to(edit self, source: Source) -> List<Text> {
-  claim @source == source and @adviser.is_fresh()
-  claim if source == old @source and not @is_over { @carries_on(old self) }
-  claim if (old self).work_on(source) is none {
-    @attempt.wheels.pins.is_empty() and @attempt.help == :unaided and @attempt.record is none
-  }
+  claim @shelf.has_turned_to(source, old @shelf) and @adviser.is_fresh()
+  claim if source == old @shelf.source and not @is_over { @carries_on(old self) }
 
-  claim every kept: Source {
-    if (old self).work_on(kept) is some(work) { @work_on(kept) == work }
-  }
-
-  @shelf[@source] = @attempt
-  @attempt = @shelf.swap_remove(source) else Attempt.new(source.puzzle())
-  @source = source
+  @shelf.turn_to(source)
   @adviser = Adviser.new()
   @opening()
 }
 
-fn Game.opening(self) -> List<Text> { replies.heading(@source, @attempt.puzzle) + @position() }
+fn Game.opening(self) -> List<Text> {
+  replies.heading(@shelf.source, @shelf.current().puzzle) + @position()
+}
 
 // The board, and under it a nudge or the news of a win. Only a move that has just won has a
 // standing.
 fn Game.position(self, standing: Standing? = none) -> List<Text> {
-  lines = board.draw(@attempt, @adviser.drum)
-  nudge = @adviser.nudge(@attempt) else return lines + replies.victory(@attempt, standing)
+  lines = board.draw(@shelf.current(), @adviser.drum)
+  nudge =
+    @adviser.nudge(@shelf.current()) else return lines + replies.victory(@shelf.current(), standing)
   lines + [nudge]
 }
 
-fn progress(attempt: Attempt) -> Text {
+fn marker(shelf: Shelf, source: Source) -> Str {
+  if source == shelf.source { ">" } else { " " }
+}
+
+// It's empty for a card that has no pin and no record.
+fn progress(shelf: Shelf, source: Source) -> Text {
+  attempt = shelf.find(source) else return ""
   win = attempt.record else return if attempt.wheels.pins.is_empty() { "" } else { "started" }
   used = win.wheels.pins.size
   match win.help {
@@ -267,29 +219,24 @@ fn progress(attempt: Attempt) -> Text {
 fn Game.contents(self) -> List<Text> {
   var lines = List<Text>()
   for index, tune in tunes.book {
-    (marker, status) = if @source == :tune(index) {
-      (">", progress(@attempt))
-    } else {
-      (" ", @shelf.get(:tune(index)).map(attempt => progress(attempt)) else "")
-    }
-
+    source = Source.tune(index)
     number = "{index + 1}".pad_start(2)
     length = "{tune.puzzle().card.length()}".pad_start(3)
-    lines.push("{marker} {number}  {tune.title.pad_end(24)}{length} beats  {status}".trim_end())
+    row = "{number}  {tune.title.pad_end(24)}{length} beats  {progress(@shelf, source)}"
+    lines.push("{marker(@shelf, source)} {row}".trim_end())
   }
 
   lines
 }
 
 fn Game.attic(self) -> List<Text> {
-  var cards = @shelf.map((source, attempt) => (source, progress(attempt)))
-  cards.push((@source, progress(@attempt)))
   var rows = List<(Int, Int, Text)>()
-  for (source, status) in cards {
-    if source is :composed(level, number) and not status.is_empty() {
-      marker = if source == @source { ">" } else { " " }
-      rows.push((Int(level), number, "{marker} random {level.name} {number}: {status}"))
-    }
+  for source in @shelf.sources() {
+    :composed(level, number) = source else continue
+    status = progress(@shelf, source)
+    if status.is_empty() { continue }
+    line = "{marker(@shelf, source)} random {level.name} {number}: {status}"
+    rows.push((Int(level), number, line))
   }
 
   if rows.is_empty() { return ["You have no work on random cards."] }

@@ -1,9 +1,11 @@
+import bytes
+import ./attempt { Attempt }
 import ./command { TuneIndex, line_to_place }
 import ./helpers { Position, model_cycle, model_drum_slip, model_followed, model_slip }
 import ./hint { Hint }
 import ./puzzle { Puzzle }
-import ./wheels { Action, Hole, Pin, Wheels, strike }
-import ./win { Help, Win }
+import ./wheels { Action, Drum, Hole, Pin, Wheels, strike }
+import ./win { Help }
 
 // Plays these lines, and returns the reply to the last.
 fn Game.play(edit self, lines: [Str]) -> Text {
@@ -122,7 +124,7 @@ test "a move over the budget is accepted just when its advice has been taken" (
   refusal = game.play([line])
   if not refusal.starts_with("That makes") { return }
 
-  var others = game.attempt.wheels.pins.filter(pin => not holes.has(pin.hole))
+  var others = game.shelf.current().wheels.pins.filter(pin => not holes.has(pin.hole))
   rng.shuffle(edit others)
   for at, pin in others {
     _ = game.respond(line_for("pull", [pin.hole]))
@@ -337,7 +339,7 @@ test "hints on a new card start from the bass" {
 fn help_after(lines: [Str]) -> Help {
   var game = Game.new()
   _ = game.play(lines)
-  game.attempt.help
+  game.shelf.current().help
 }
 
 test "a hint counts as help only if it gives a clue or a move" {
@@ -523,7 +525,7 @@ test "a fill over the budget is accepted just when its advice has been taken" (
   refusal = game.play(["fill {drum.name}"])
   if not refusal.starts_with("That makes") { return }
 
-  var allowed = game.attempt.wheels.pins.filter(pin => {
+  var allowed = game.shelf.current().wheels.pins.filter(pin => {
     pin.hole.drum != drum or not refusal.contains("from the other drums")
   })
 
@@ -555,49 +557,6 @@ test "filling a drum that the card never plays isn't help" {
   expect status_after(["s c 2 1", "s b 4 1", "s s 6 3", "fill cymbal"])
     == "restored with 2 pins, unaided"
   expect help_after(["answer", "strike cymbal 2 1", "fill cymbal"]) == :answer
-}
-
-type Forgery =
-  | over_budget
-  | over_budget_by_undo
-  | record_that_loses
-  | record_over_budget
-  | record_with_forgotten_help
-  | win_without_record
-  | better_win_by_undo
-
-test "a saved game that breaks a rule is refused, on whichever card" {
-  var game = Game.new()
-  _ = game.play(["s b 4 1", "s s 12 3 9", each("tune 1", "tune 2")])
-  var saved = game.saved()
-  expect Game.resume(saved) is not none
-
-  two_pins = Wheels.of(tunes.book[0].pins)
-  four_pins = Wheels.of(two_pins.pins + [strike(:bass, 12, 1), strike(:bass, 12, 5)])
-  edit work = if saved.source == :tune(0) { saved.work } else { saved.shelf[:tune(0)] }
-  match each(Forgery.all) {
-    :over_budget => work.wheels = four_pins
-    :over_budget_by_undo => work.past[1] = four_pins
-    :record_that_loses => work.record = Win { wheels: work.past[1], help: :unaided }
-    :record_over_budget => {
-      work.help = :hints
-      work.record = Win { wheels: four_pins, help: :unaided }
-    }
-    :record_with_forgotten_help => {
-      work.wheels = Wheels.new()
-      work.record = Win { wheels: two_pins, help: :hints }
-    }
-    :win_without_record => work.record = none
-    :better_win_by_undo => work.past.push(two_pins)
-  }
-
-  expect Game.resume(saved) is none
-}
-
-test "a saved game can't have two lots of work on one card" {
-  var saved = Game.new().saved()
-  saved.shelf[saved.source] = saved.work
-  expect Game.resume(saved) is none
 }
 
 // With few cards, wheels and notches, generated steps often meet the same ones.
@@ -693,7 +652,7 @@ fn Model.expect_lists(edit self) {
 
 fn Model.placed(self) -> List<Pin> { @positions[@card].last() else panic("there's always one") }
 
-fn Model.solution(self) -> List<Pin> { @game.attempt.puzzle.known.pins }
+fn Model.solution(self) -> List<Pin> { @game.shelf.current().puzzle.known.pins }
 
 fn Model.is_wrong(self, drum: Drum) -> Bool {
   model_drum_slip(@solution(), @placed(), drum) is not none
@@ -701,7 +660,7 @@ fn Model.is_wrong(self, drum: Drum) -> Bool {
 
 // The reply ends with the board, and then either a true win or a nudge about the right drum.
 fn Model.expect_board(self, reply: Str) {
-  drawn = board.draw(@game.attempt, @drum).join("\n")
+  drawn = board.draw(@game.shelf.current(), @drum).join("\n")
   below = reply.cut_text(drawn + "\n").1 else panic("no board")
   if model_followed(@solution(), @placed(), @drum) is some(followed) {
     expect below.lines().size == 1 and below.ends_with("Type hint for more.")
@@ -737,7 +696,7 @@ fn Model.place(edit self, action: Action, holes: [Hole]) {
   }
 
   line = line_for(action.name, holes)
-  budget = @game.attempt.puzzle.budget
+  budget = @game.shelf.current().puzzle.budget
   if next.size <= budget { return @move(line, next, holes[0].drum) }
 
   advice = if Set.of(holes).size > budget {
@@ -769,7 +728,7 @@ fn Model.fill(edit self, drum: Drum) {
   }
 
   line = "fill {drum.name}"
-  budget = @game.attempt.puzzle.budget
+  budget = @game.shelf.current().puzzle.budget
   if not @is_wrong(drum) {
     expect @game.play([line]) == "The {drum.name} already matches the card."
   } else if next.size > budget {
@@ -828,11 +787,11 @@ fn Model.hint(edit self, about: Drum?) {
   if is_won { return }
 
   // A new adviser gives the clue and then the move, in words that adviser.tests checks.
-  var adviser = Adviser.new(), attempt = copy @game.attempt
+  var adviser = Adviser.new(), attempt = copy @game.shelf.current()
   adviser.listen_to(@drum)
   clue = adviser.ask(edit attempt).join("\n")
   move = adviser.ask(edit attempt).join("\n")
-  found = hint.starting_with(@game.attempt, @drum)
+  found = hint.starting_with(@game.shelf.current(), @drum)
   expect reply == if @last_hint == found { move } else { clue }
   @last_hint = found
   @hinted.add(@card)
@@ -873,7 +832,7 @@ fn Model.take_step(edit self, step: Step) {
     :nonsense => expect @game.play(["strike bass 4 1 5"]) == "Wheel 4 has notches 1 to 4."
   }
 
-  expect Set.of(@game.attempt.wheels.pins) == Set.of(@placed())
+  expect Set.of(@game.shelf.current().wheels.pins) == Set.of(@placed())
   @expect_board(@game.play(["show"]))
 }
 

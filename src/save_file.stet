@@ -2,7 +2,8 @@
 import bytes
 import crc
 import io
-import ./game { Game, Saved }
+import ./game { Game }
+import ./shelf { Saved }
 
 const signature = "band-organ game\n"
 
