@@ -8,6 +8,7 @@ import ./board
 import ./card { agree_forever }
 import ./command { Command, Mistake }
 import ./composer { Level }
+import ./lists
 import ./replies
 import ./shelf { Saved, Shelf }
 import ./source { Source }
@@ -152,11 +153,11 @@ fn Game.obey(edit self, order: Command) -> List<Text> {
       @shelf.current().note_help(:answer)
       replies.answer(@shelf.current().puzzle)
     }
-    :list_tunes => @contents()
+    :list_tunes => lists.contents(@shelf)
     :open_tune(index) => @turn_to(:tune(index))
     :compose(level, some(number)) => @turn_to(:composed(level, number))
     :compose(level, none) => @turn_to(@fresh_card(level))
-    :list_attic => @attic()
+    :list_attic => lists.attic(@shelf)
     :next => @turn_to(@following())
     :help => [replies.help]
     :quit => {
@@ -198,47 +199,4 @@ fn Game.position(self, standing: Standing? = none) -> List<Text> {
   nudge =
     @adviser.nudge(@shelf.current()) else return lines + replies.victory(@shelf.current(), standing)
   lines + [nudge]
-}
-
-fn marker(shelf: Shelf, source: Source) -> Str {
-  if source == shelf.source { ">" } else { " " }
-}
-
-// It's empty for a card that has no pin and no record.
-fn progress(shelf: Shelf, source: Source) -> Text {
-  attempt = shelf.find(source) else return ""
-  win = attempt.record else return if attempt.wheels.pins.is_empty() { "" } else { "started" }
-  used = win.wheels.pins.size
-  match win.help {
-    :unaided => "restored with {used} pins, unaided"
-    :hints => "restored with {used} pins and hints"
-    :answer => "restored with {used} pins and the answer"
-  }
-}
-
-fn Game.contents(self) -> List<Text> {
-  var lines = List<Text>()
-  for index, tune in tunes.book {
-    source = Source.tune(index)
-    number = "{index + 1}".pad_start(2)
-    length = "{tune.puzzle().card.length()}".pad_start(3)
-    row = "{number}  {tune.title.pad_end(24)}{length} beats  {progress(@shelf, source)}"
-    lines.push("{marker(@shelf, source)} {row}".trim_end())
-  }
-
-  lines
-}
-
-fn Game.attic(self) -> List<Text> {
-  var rows = List<(Int, Int, Text)>()
-  for source in @shelf.sources() {
-    :composed(level, number) = source else continue
-    status = progress(@shelf, source)
-    if status.is_empty() { continue }
-    line = "{marker(@shelf, source)} random {level.name} {number}: {status}"
-    rows.push((Int(level), number, line))
-  }
-
-  if rows.is_empty() { return ["You have no work on random cards."] }
-  rows.sorted().map(((_, _, line)) => line)
 }
