@@ -84,19 +84,18 @@ fn Game.obey(edit self, order: Command) -> List<Text> {
   // A move does as it says. The answer counts as help, and so does a hint about something that's
   // wrong. No other command touches the work on this card.
   claim if succeeds {
+    after = @shelf.current()
     match order {
-      :place(pins) => is_move(before, @shelf.current())
-        and are_placed(pins, before.wheels, @shelf.current().wheels)
-      :pull(holes) => is_move(before, @shelf.current())
-        and are_emptied(holes, before.wheels, @shelf.current().wheels)
-      :fill(drum) => is_fill(drum, before, @shelf.current())
-        and agree_forever(before.puzzle.card, @shelf.current().wheels, drum)
-      :undo => is_move(@shelf.current(), before)
-      :clear => is_move(before, @shelf.current()) and @shelf.current().wheels.pins.is_empty()
-      :answer => is_helped(:answer, before, @shelf.current())
-      :hint(none) if not before.is_won() => is_helped(:hints, before, @shelf.current())
+      :place(pins) => is_move(before, after) and are_placed(pins, before.wheels, after.wheels)
+      :pull(holes) => is_move(before, after) and are_emptied(holes, before.wheels, after.wheels)
+      :fill(drum) =>
+        is_fill(drum, before, after) and agree_forever(before.puzzle.card, after.wheels, drum)
+      :undo => is_move(after, before)
+      :clear => is_move(before, after) and after.wheels.pins.is_empty()
+      :answer => is_helped(:answer, before, after)
+      :hint(none) if not before.is_won() => is_helped(:hints, before, after)
       :hint(some(drum)) if not agree_forever(before.puzzle.card, before.wheels, drum) =>
-        is_helped(:hints, before, @shelf.current())
+        is_helped(:hints, before, after)
       else => @shelf.work_on(old @shelf.source) == before
     }
   }
@@ -121,37 +120,38 @@ fn Game.obey(edit self, order: Command) -> List<Text> {
   // The first hint after a change of cards is only a clue.
   claim if @shelf.source != old @shelf.source { @adviser.is_fresh() }
 
+  edit attempt = @shelf.current()
   match order {
     :place(pins) => {
-      standing = @shelf.current().place(pins)
+      standing = attempt.place(pins)
       if pins.last() is some(pin) { @adviser.listen_to(pin.hole.drum) }
       @position(standing)
     }
     :pull(holes) => {
-      standing = @shelf.current().pull(holes)
+      standing = attempt.pull(holes)
       if holes.last() is some(hole) { @adviser.listen_to(hole.drum) }
       @position(standing)
     }
     :fill(drum) => {
-      standing = @shelf.current().fill(drum)
+      standing = attempt.fill(drum)
       @adviser.listen_to(drum)
       @position(standing)
     }
     :clear => {
-      standing = @shelf.current().clear()
+      standing = attempt.clear()
       @position(standing)
     }
     :undo => {
-      @shelf.current().undo()
+      attempt.undo()
       @position()
     }
     :show => @opening()
-    :fold(drum, size) => board.fold(@shelf.current(), drum, size)
-    :hint(none) => @adviser.ask(edit @shelf.current())
-    :hint(some(drum)) => @adviser.ask_about(edit @shelf.current(), drum)
+    :fold(drum, size) => board.fold(attempt, drum, size)
+    :hint(none) => @adviser.ask(edit attempt)
+    :hint(some(drum)) => @adviser.ask_about(edit attempt, drum)
     :answer => {
-      @shelf.current().note_help(:answer)
-      replies.answer(@shelf.current().puzzle)
+      attempt.note_help(:answer)
+      replies.answer(attempt.puzzle)
     }
     :list_tunes => lists.contents(@shelf)
     :open_tune(index) => @turn_to(:tune(index))
@@ -195,8 +195,8 @@ fn Game.opening(self) -> List<Text> {
 // The board, and under it a nudge or the news of a win. Only a move that has just won has a
 // standing.
 fn Game.position(self, standing: Standing? = none) -> List<Text> {
-  lines = board.draw(@shelf.current(), @adviser.drum)
-  nudge =
-    @adviser.nudge(@shelf.current()) else return lines + replies.victory(@shelf.current(), standing)
+  attempt = @shelf.current()
+  lines = board.draw(attempt, @adviser.drum)
+  nudge = @adviser.nudge(attempt) else return lines + replies.victory(attempt, standing)
   lines + [nudge]
 }
