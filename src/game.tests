@@ -1,40 +1,16 @@
-import bytes
 import ./attempt { Attempt }
 import ./command { TuneIndex, line_to_place }
-import ./helpers { Position, model_cycle, model_drum_slip, model_followed, model_slip }
-import ./hint { Hint }
+import ./helpers { Position }
+import ./player { game_at, help_after, line_for, play, reply_to, status_after, won }
 import ./puzzle { Puzzle }
 import ./wheels { Action, Drum, Hole, Pin, Wheels, strike }
-import ./win { Help }
-
-// Plays these lines, and returns the reply to the last.
-fn Game.play(edit self, lines: [Str]) -> Text {
-  var reply = ""
-  for line in lines { reply = @respond(line).join("\n") }
-  reply
-}
-
-fn reply_to(lines: [Str]) -> Text {
-  var game = Game.new()
-  game.play(lines)
-}
-
-// Types in as many of the position's pins as the budget allows.
-fn game_at(position: Position) -> Game {
-  var game = Game.new()
-  _ = game.play(["tune {position.tune + 1}"])
-  for pin in position.attempt(spare_pins: 4).wheels.pins { _ = game.respond(line_to_place(pin)) }
-  game
-}
-
-const won = "The carousel turns!"
 
 test "typing in the answer wins each tune, at the last line and not before" {
   var game = Game.new()
-  answer = game.play(["tune {each(1..11)}", "answer"])
+  answer = play(edit game, ["tune {each(1..11)}", "answer"])
   lines = answer.lines()
   for at in 1..lines.size {
-    expect game.play([lines[at]]).contains(won) == (at == lines.size - 1)
+    expect play(edit game, [lines[at]]).contains(won) == (at == lines.size - 1)
   }
 }
 
@@ -72,40 +48,40 @@ test "matching once round doesn't win" {
 
 test "refusals are explained, and leave the board as it was" {
   var game = Game.new()
-  before = game.play(["s b 4 1", "show"])
-  expect game.play(["s s 6 1 2 3"])
+  before = play(edit game, ["s b 4 1", "show"])
+  expect play(edit game, ["s s 6 1 2 3"])
     == "That makes 4 pins, and you have only 3. Pull 1 other pin first."
-  expect game.play(["p b 4 1 2"]) == "There's no bass pin at notch 2 of wheel 4."
-  expect game.play(["s b 4 1"]) == "The wheels are already that way."
-  expect game.play(["s b 4 2 5"]) == "Wheel 4 has notches 1 to 4."
-  expect game.play(["show"]) == before
-  expect game.play(["undo", "undo"]) == "There's nothing to undo."
+  expect play(edit game, ["p b 4 1 2"]) == "There's no bass pin at notch 2 of wheel 4."
+  expect play(edit game, ["s b 4 1"]) == "The wheels are already that way."
+  expect play(edit game, ["s b 4 2 5"]) == "Wheel 4 has notches 1 to 4."
+  expect play(edit game, ["show"]) == before
+  expect play(edit game, ["undo", "undo"]) == "There's nothing to undo."
 }
 
 test "a move with more different notches than the budget has to name fewer" {
   var game = Game.new()
-  expect game.play(["strike bass 12 1 2 3 4 5 6"])
+  expect play(edit game, ["strike bass 12 1 2 3 4 5 6"])
     == "That makes 6 pins, and you have only 3. Name fewer notches."
-  expect game.play(["strike bass 12 1 2 3 4"])
+  expect play(edit game, ["strike bass 12 1 2 3 4"])
     == "That makes 4 pins, and you have only 3. Name fewer notches."
-  expect game.play(["undo"]) == "There's nothing to undo."
-  expect game.play(["strike bass 12 1 5 9 9"]).contains("Pins: 3 of 3.")
+  expect play(edit game, ["undo"]) == "There's nothing to undo."
+  expect play(edit game, ["strike bass 12 1 5 9 9"]).contains("Pins: 3 of 3.")
 }
 
 test "a smaller move over the budget is told how many pins to pull" {
   var game = Game.new()
-  expect game.play(["strike bass 12 1 5 9", "strike snare 12 3 9"])
+  expect play(edit game, ["strike bass 12 1 5 9", "strike snare 12 3 9"])
     == "That makes 5 pins, and you have only 3. Pull 2 other pins first."
-  expect game.play(["pull bass 12 1", "strike snare 12 3 9"])
+  expect play(edit game, ["pull bass 12 1", "strike snare 12 3 9"])
     == "That makes 4 pins, and you have only 3. Pull 1 other pin first."
-  expect game.play(["pull bass 12 5", "strike snare 12 3 9"]).contains("Pins: 3 of 3.")
+  expect play(edit game, ["pull bass 12 5", "strike snare 12 3 9"]).contains("Pins: 3 of 3.")
 }
 
 test "a full hole counts as a notch that's named, but needs no new pin" {
   var game = Game.new()
-  expect game.play(["strike bass 12 1 5", "strike snare 6 3", "muffle bass 12 1 5 9 9"])
+  expect play(edit game, ["strike bass 12 1 5", "strike snare 6 3", "muffle bass 12 1 5 9 9"])
     == "That makes 4 pins, and you have only 3. Pull 1 other pin first."
-  expect game.play(["strike bass 12 1 2 5 9"])
+  expect play(edit game, ["strike bass 12 1 2 5 9"])
     == "That makes 5 pins, and you have only 3. Name fewer notches."
 }
 
@@ -121,14 +97,14 @@ test "a move over the budget is accepted just when its advice has been taken" (
   holes = [move.hole]
     + move.more_notches.map(number => Hole { ..move.hole, notch: Int(number) % move.hole.size })
   line = line_for(move.action.name, holes)
-  refusal = game.play([line])
+  refusal = play(edit game, [line])
   if not refusal.starts_with("That makes") { return }
 
   var others = game.shelf.current().wheels.pins.filter(pin => not holes.has(pin.hole))
   rng.shuffle(edit others)
   for at, pin in others {
     _ = game.respond(line_for("pull", [pin.hole]))
-    if game.play([line]).contains("Pins: ") {
+    if play(edit game, [line]).contains("Pins: ") {
       expect refusal.contains("Pull {at + 1} other pin")
       return
     }
@@ -139,15 +115,15 @@ test "a move over the budget is accepted just when its advice has been taken" (
 
 test "work on a tune is kept while the player is away from it" {
   var game = Game.new()
-  expect game.play(["s b 4 1", "s s 6 3", "next", "s b 3 1", "next", "tunes"]).starts_with("""
+  expect play(edit game, ["s b 4 1", "s s 6 3", "next", "s b 3 1", "next", "tunes"]).starts_with("""
        1  First Turn               12 beats  restored with 2 pins, unaided
        2  Three Against Four       12 beats  started
     >  3  The Missing Step         10 beats
 
     """)
-  expect game.play(["tune 2", "tune 2"]).contains("Pins: 1 of 4.")
-  expect game.play(["undo"]).contains("Pins: 0 of 4.")
-  expect game.play(["tune 1"]).contains(won)
+  expect play(edit game, ["tune 2", "tune 2"]).contains("Pins: 1 of 4.")
+  expect play(edit game, ["undo"]).contains("Pins: 0 of 4.")
+  expect play(edit game, ["tune 1"]).contains(won)
 }
 
 test "hints follow the drum that the player is working on, or asks about" {
@@ -159,7 +135,7 @@ test "hints follow the drum that the player is working on, or asks about" {
 
 test "the board shows the snare's drift, though the bass goes wrong sooner" {
   var game = Game.new()
-  expect game.play(["tune 4", "strike snare 5 3"]) == """
+  expect play(edit game, ["tune 4", "strike snare 5 3"]) == """
     The snare matches for 12 beats, but then the wheels drift against the card.
     They must agree for 60 beats, until all are back in step.
 
@@ -175,10 +151,10 @@ test "the board shows the snare's drift, though the bass goes wrong sooner" {
     Pins: 1 of 4.
     One of your snare pins is fighting the card. Type hint for more.
     """
-  expect game.play(["hint"]) == "Listen to the snare on beat 13.\nAsk again for the move."
-  expect game.play(["hint"])
+  expect play(edit game, ["hint"]) == "Listen to the snare on beat 13.\nAsk again for the move."
+  expect play(edit game, ["hint"])
     == "Wheel 5 strikes the snare on beat 13, where the card rests.\nTry: pull snare 5 3"
-  expect game.play(["fold snare 5"]) == """
+  expect play(edit game, ["fold snare 5"]) == """
            snare card       yours
     notch  1  2  3  4  5    1  2  3  4  5
         1  .  .  x  .  .    .  .  x  .  .
@@ -193,27 +169,28 @@ const first_round = "beat             1  2  3"
 
 test "the board follows the drum last pinned, pulled or asked about" {
   var game = Game.new()
-  expect game.play(["tune 4", "strike snare 5 3", "strike bass 2 1"]).starts_with(first_round)
-  expect game.play(["hint snare", "show"]).contains(snare_drifts)
-  expect game.play(["hint"]).ends_with("Try: pull snare 5 3")
-  expect game.play(["pull bass 2 1"]).starts_with(first_round)
+  expect play(edit game, ["tune 4", "strike snare 5 3", "strike bass 2 1"]).starts_with(first_round)
+  expect play(edit game, ["hint snare", "show"]).contains(snare_drifts)
+  expect play(edit game, ["hint"]).ends_with("Try: pull snare 5 3")
+  expect play(edit game, ["pull bass 2 1"]).starts_with(first_round)
 }
 
 test "once that drum is right, the board follows the first wrong one" {
   var game = Game.new()
-  expect game.play(["tune 4", "strike bass 2 1", "strike snare 5 3"]).starts_with(snare_drifts)
-  expect game.play(["muffle bass 3 3"]).starts_with("The first 12 beats match, but then")
+  expect play(edit game, ["tune 4", "strike bass 2 1", "strike snare 5 3"])
+    .starts_with(snare_drifts)
+  expect play(edit game, ["muffle bass 3 3"]).starts_with("The first 12 beats match, but then")
 
   // The cymbal goes wrong sooner, but the snare comes before it.
-  expect game.play(["undo", "strike cymbal 2 1", "muffle bass 3 3"]).starts_with(snare_drifts)
+  expect play(edit game, ["undo", "strike cymbal 2 1", "muffle bass 3 3"]).starts_with(snare_drifts)
 }
 
 test "asking about a drum that's right doesn't move the board, but turning to a card does" {
   var game = Game.new()
-  expect game.play(["tune 4", "strike snare 5 3", "hint cymbal"])
+  expect play(edit game, ["tune 4", "strike snare 5 3", "hint cymbal"])
     == "The cymbal already matches the card."
-  expect game.play(["show"]).contains(snare_drifts)
-  expect game.play(["tune 1", "tune 4"]).contains(first_round)
+  expect play(edit game, ["show"]).contains(snare_drifts)
+  expect play(edit game, ["tune 1", "tune 4"]).contains(first_round)
 }
 
 test "a hint pulls a misplaced pin, and doesn't take a finished drum apart" {
@@ -222,13 +199,14 @@ test "a hint pulls a misplaced pin, and doesn't take a finished drum apart" {
 
 test "a hint gives up a finished drum's idle pin, though the answer has it" {
   var game = Game.new()
-  expect game.play(["tune 4", "strike bass 6 1 5", "muffle bass 3 3", "strike snare 12 3"])
+  expect play(edit game, ["tune 4", "strike bass 6 1 5", "muffle bass 3 3", "strike snare 12 3"])
     .ends_with("You're out of pins, so one will have to come out. Type hint for more.")
-  expect game.play(["hint"]) == "A pin on wheel 3 could be better spent.\nAsk again for the move."
-  expect game.play(["hint"])
+  expect play(edit game, ["hint"])
+    == "A pin on wheel 3 could be better spent.\nAsk again for the move."
+  expect play(edit game, ["hint"])
     == "The bass matches the card without one of its pins.\nTry: pull bass 3 3"
-  expect game.play(["pull bass 3 3", "hint", "hint"]).ends_with("Try: strike snare 12 8")
-  expect game.play(["strike snare 12 8"]).contains(won)
+  expect play(edit game, ["pull bass 3 3", "hint", "hint"]).ends_with("Try: strike snare 12 8")
+  expect play(edit game, ["strike snare 12 8"]).contains(won)
 }
 
 test "of two drums with an idle pin, the snare comes before the cymbal" {
@@ -240,9 +218,9 @@ test "of two drums with an idle pin, the snare comes before the cymbal" {
 
 test "a pin outside the answer is given up if that spoils nothing, or if no pin is idle" {
   var game = Game.new()
-  expect game.play(["tune 4", "s b 6 1 5", "m b 3 3", "m s 12 1", "hint", "hint"])
+  expect play(edit game, ["tune 4", "s b 6 1 5", "m b 3 3", "m s 12 1", "hint", "hint"])
     == "The solution I know does without one of your snare pins.\nTry: pull snare 12 1"
-  expect game.play(["clear", "s b 12 1 5 7 11", "hint", "hint"])
+  expect play(edit game, ["clear", "s b 12 1 5 7 11", "hint", "hint"])
     == "The solution I know does without one of your bass pins.\nTry: pull bass 12 1"
 }
 
@@ -266,41 +244,41 @@ fn is_marked_wrong(shown: Str, drum: Str, beat: Int) -> Bool {
 
 // Asks for hints and types what they say, until none is needed. It looks for each beat that's
 // named.
-fn Game.obey_hints(edit self) {
+fn obey_hints(edit game: Game) {
   for _ in 0..100 {
-    reply = @play(["hint"])
+    reply = play(edit game, ["hint"])
     expect reply.lines().all(line => line.size <= 80)
     if reply.words().list() is ["Listen", "to", "the", drum, "on", "beat", number, ..] {
       beat = number.trim_suffix(".").to_int() else panic("no beat is named")
-      expect is_marked_wrong(@play(["show"]), drum, beat)
+      expect is_marked_wrong(play(edit game, ["show"]), drum, beat)
     }
 
-    if reply.cut_text("Try: ").1 is some(move) { _ = @respond(move) }
+    if reply.cut_text("Try: ").1 is some(move) { _ = game.respond(move) }
     if reply.starts_with("You need no hint") { return }
   }
 }
 
 test "typing what the hints say wins each tune, after a bad start" {
   var game = Game.new()
-  _ = game.play(["tune {each(1..11)}", "s c 11 4", "m b 2 1", "s s 7 7"])
-  game.obey_hints()
-  expect game.play(["show"]).contains(won)
+  _ = play(edit game, ["tune {each(1..11)}", "s c 11 4", "m b 2 1", "s s 7 7"])
+  obey_hints(edit game)
+  expect play(edit game, ["show"]).contains(won)
 }
 
 test "every beat that a hint names is marked, from a mess to a win" (position: Position) {
   var game = game_at(position)
-  game.obey_hints()
+  obey_hints(edit game)
 }
 
 // The other drums are wrong from the start, and this one may only drift in a later round.
 test "every beat that a hint names is marked, with one drum begun" (index: TuneIndex, stray: Pin) {
   var game = Game.new()
-  _ = game.play(["tune {index + 1}"])
+  _ = play(edit game, ["tune {index + 1}"])
   for pin in tunes.book[index].pins.filter(pin => pin.hole.drum == stray.hole.drum) + [stray] {
     _ = game.respond(line_to_place(pin))
   }
 
-  game.obey_hints()
+  obey_hints(edit game)
 }
 
 test "a random card says how to find it again" {
@@ -319,9 +297,9 @@ test "next goes on to random cards after the book, and then keeps to the level" 
 
 test "typing what the hints say wins a random card" (level: Level, number: Int) {
   var game = Game.new()
-  _ = game.play(["random {level.name} {number}"])
-  game.obey_hints()
-  expect game.play(["show"]).contains(won)
+  _ = play(edit game, ["random {level.name} {number}"])
+  obey_hints(edit game)
+  expect play(edit game, ["show"]).contains(won)
 }
 
 test "the first hint on a card is only a clue, even if the last card's was the same" {
@@ -336,12 +314,6 @@ test "hints on a new card start from the bass" {
   expect reply_to(["s s 6 3", "tune 6"]) == reply_to(["tune 6"])
 }
 
-fn help_after(lines: [Str]) -> Help {
-  var game = Game.new()
-  _ = game.play(lines)
-  game.shelf.current().help
-}
-
 test "a hint counts as help only if it gives a clue or a move" {
   expect help_after([each("hint", "hint snare")]) == :hints
   expect help_after(["fold bass 4", "s b 4 1", "hint bass", "show", "s s 6 3", "hint"]) == :unaided
@@ -354,13 +326,6 @@ test "each card remembers the most help that it has had" {
   expect help_after(["answer", "tune 2", "tune 1"]) == :answer
 }
 
-// What `tunes` says of the first tune after these lines.
-fn status_after(lines: [Str]) -> Text {
-  var game = Game.new()
-  _ = game.play(lines)
-  (game.play(["tunes"]).lines()[0].cut_text("beats").1 else panic("no length")).trim()
-}
-
 test "a record has the help that came before the win, and not after" {
   expect status_after(["s b 4 1", "s s 6 3", "answer"]) == "restored with 2 pins, unaided"
   expect status_after(["hint", "s b 4 1", "s s 6 3", "answer"]) == "restored with 2 pins and hints"
@@ -369,43 +334,49 @@ test "a record has the help that came before the win, and not after" {
 
 test "a record outlasts its pins, and a better win names it in that reply alone" {
   var game = Game.new()
-  expect game.play(["strike bass 4 1", "strike snare 12 3 9", "hint", "clear", "tunes"])
+  expect play(edit game, ["strike bass 4 1", "strike snare 12 3 9", "hint", "clear", "tunes"])
     .starts_with(">  1  First Turn               12 beats  restored with 3 pins, unaided\n")
-  expect game.play(["strike bass 4 1", "strike snare 6 3"])
+  expect play(edit game, ["strike bass 4 1", "strike snare 6 3"])
     .ends_with("again. ***\nThat beats your best of 3 pins.\nType next for another tune.")
   for line in ["show", "pull snare 6 3", "undo", "tune 1"] {
-    expect not game.play([line]).contains("That beats")
+    expect not play(edit game, [line]).contains("That beats")
   }
 
-  expect game.play(["answer", "tunes"]).contains("restored with 2 pins, unaided\n")
+  expect play(edit game, ["answer", "tunes"]).contains("restored with 2 pins, unaided\n")
 }
 
 const best_stays = "Your best stays at 3 pins, which took less help."
 
 test "less help is better than fewer pins" {
   var game = Game.new()
-  expect game.play(["strike bass 4 1", "strike snare 12 3 9", "undo", "hint", "strike snare 6 3"])
-    .ends_with("again. ***\n{best_stays}\nType next for another tune.")
-  expect game.play(["tunes"]).contains("restored with 3 pins, unaided\n")
+  expect play(edit game, [
+    "strike bass 4 1",
+    "strike snare 12 3 9",
+    "undo",
+    "hint",
+    "strike snare 6 3",
+  ]).ends_with("again. ***\n{best_stays}\nType next for another tune.")
+  expect play(edit game, ["tunes"]).contains("restored with 3 pins, unaided\n")
 }
 
 test "a shorter win with more help is told why it isn't the record, in that reply alone" {
   var game = Game.new()
-  expect game.play(["s b 4 1", "s s 12 3 9", "pull snare 12 3 9", "hint", "strike snare 6 3"])
+  expect play(edit game, ["s b 4 1", "s s 12 3 9", "pull snare 12 3 9", "hint", "strike snare 6 3"])
     .ends_with("again. ***\n{best_stays}\nType next for another tune.")
   for line in ["show", "muffle cymbal 2 1", "undo", "tune 1"] {
-    reply = game.play([line])
+    reply = play(edit game, [line])
     expect reply.contains(won) and not reply.contains("Your best")
   }
 
-  expect game.play(["tunes"]).contains("restored with 3 pins, unaided\n")
+  expect play(edit game, ["tunes"]).contains("restored with 3 pins, unaided\n")
 }
 
 test "a fill or a pull that wins with fewer pins and more help is told so too" {
   var game = Game.new()
-  expect game.play(["s b 4 1", "s s 12 3 9", "pull snare 12 9", "fill snare"]).contains(best_stays)
-  expect game.play(["muffle cymbal 2 1", "pull cymbal 2 1"]).contains(best_stays)
-  expect game.play(["tunes"]).contains("restored with 3 pins, unaided\n")
+  expect play(edit game, ["s b 4 1", "s s 12 3 9", "pull snare 12 9", "fill snare"])
+    .contains(best_stays)
+  expect play(edit game, ["muffle cymbal 2 1", "pull cymbal 2 1"]).contains(best_stays)
+  expect play(edit game, ["tunes"]).contains("restored with 3 pins, unaided\n")
 }
 
 test "a tie keeps the old record" {
@@ -415,9 +386,9 @@ test "a tie keeps the old record" {
 
 test "a pull can beat a record, and that's said after the other remarks" {
   var game = Game.new()
-  answer = game.play(["random easy 9", "m c 3 1 2", "answer"])
-  _ = game.play(answer.lines()[1..])
-  expect game.play(["p c 3 1"]).ends_with("""
+  answer = play(edit game, ["random easy 9", "m c 3 1 2", "answer"])
+  _ = play(edit game, answer.lines()[1..])
+  expect play(edit game, ["p c 3 1"]).ends_with("""
     It can be done with 4 pins, if you care to try.
     That beats your best of 6 pins.
     Type next for another tune.
@@ -434,10 +405,10 @@ test "the attic leaves out tunes, and random cards with no pin and no record" {
 test "the attic is in order of level, and then of number" {
   var game = Game.new()
   for card in ["hard 1", "easy 10", "medium 5", "easy -3", "easy 9", "medium 5"] {
-    _ = game.play(["random {card}", "s b 4 1"])
+    _ = play(edit game, ["random {card}", "s b 4 1"])
   }
 
-  expect game.play(["attic"]) == """
+  expect play(edit game, ["attic"]) == """
       random easy -3: started
       random easy 9: started
       random easy 10: started
@@ -448,7 +419,7 @@ test "the attic is in order of level, and then of number" {
 
 test "fill replies as any move does, and is refused once the drum is right" {
   var game = Game.new()
-  expect game.play(["tune 3", "fill snare"]) == """
+  expect play(edit game, ["tune 3", "fill snare"]) == """
     beat             1  2  3  4  5  6  7  8  9  10
     bass   card      x  .  .  .  .  x  .  .  .  .
            yours     .  .  .  .  .  .  .  .  .  .
@@ -461,24 +432,24 @@ test "fill replies as any move does, and is refused once the drum is right" {
     Pins: 2 of 4.
     The bass has a steady pulse that you haven't used. Type hint for more.
     """
-  expect game.play(["fill snare"]) == "The snare already matches the card."
-  expect game.play(["help"])
+  expect play(edit game, ["fill snare"]) == "The snare already matches the card."
+  expect play(edit game, ["help"])
     .contains("a solution\nfill DRUM                   put in the answer's pins for one drum\n")
 }
 
 test "fill leaves the other drums alone, and one undo takes it back" {
   var game = Game.new()
-  before = game.play(["tune 5", "strike bass 3 1", "strike snare 4 2", "muffle snare 3 2"])
-  expect game.play(["fill snare"]) == reply_to(["tune 5", "s b 3 1", "s s 3 2 3", "m s 8 8"])
-  expect game.play(["undo"]) == before
+  before = play(edit game, ["tune 5", "strike bass 3 1", "strike snare 4 2", "muffle snare 3 2"])
+  expect play(edit game, ["fill snare"]) == reply_to(["tune 5", "s b 3 1", "s s 3 2 3", "m s 8 8"])
+  expect play(edit game, ["undo"]) == before
 }
 
 test "fill spares a drum that's right with other pins, and empties one that the card never plays" {
   var game = Game.new()
-  before = game.play(["strike snare 12 3 9"])
-  expect game.play(["fill snare"]) == "The snare already matches the card."
-  expect game.play(["fill cymbal"]) == "The cymbal already matches the card."
-  expect game.play(["strike cymbal 2 1", "fill cymbal"]) == before
+  before = play(edit game, ["strike snare 12 3 9"])
+  expect play(edit game, ["fill snare"]) == "The snare already matches the card."
+  expect play(edit game, ["fill cymbal"]) == "The cymbal already matches the card."
+  expect play(edit game, ["strike cymbal 2 1", "fill cymbal"]) == before
 }
 
 test "fill mends a drum that only drifts in a later round" {
@@ -494,22 +465,22 @@ test "fill counts as working on its drum, unless it's refused" {
 
 test "a fill over the budget is told how many of the other drums' pins to pull" {
   var game = Game.new()
-  expect game.play(["tune 4", "strike bass 12 1 5 7 11", "fill snare"])
+  expect play(edit game, ["tune 4", "strike bass 12 1 5 7 11", "fill snare"])
     == "That makes 6 pins, and you have only 4. Pull 2 pins from the other drums first."
-  expect game.play(["pull bass 12 1", "strike snare 5 3", "fill snare"])
+  expect play(edit game, ["pull bass 12 1", "strike snare 5 3", "fill snare"])
     == "That makes 5 pins, and you have only 4. Pull 1 pin from the other drums first."
-  expect game.play(["pull bass 12 5", "fill snare"]).contains("Pins: 4 of 4.")
+  expect play(edit game, ["pull bass 12 5", "fill snare"]).contains("Pins: 4 of 4.")
 }
 
 test "a drum's own pin makes room for a strike but not for a fill, and the advice says so" {
   var game = Game.new()
-  expect game.play(["tune 4", "strike bass 12 1 5 7", "strike snare 3 1", "fill snare"])
+  expect play(edit game, ["tune 4", "strike bass 12 1 5 7", "strike snare 3 1", "fill snare"])
     == "That makes 5 pins, and you have only 4. Pull 1 pin from the other drums first."
-  expect game.play(["strike snare 12 3"])
+  expect play(edit game, ["strike snare 12 3"])
     == "That makes 5 pins, and you have only 4. Pull 1 other pin first."
-  expect game.play(["pull snare 3 1", "strike bass 12 11", "fill snare"])
+  expect play(edit game, ["pull snare 3 1", "strike bass 12 11", "fill snare"])
     == "That makes 6 pins, and you have only 4. Pull 2 pins from the other drums first."
-  expect game.play(["pull bass 12 7 11", "fill snare"]).contains("Pins: 4 of 4.")
+  expect play(edit game, ["pull bass 12 7 11", "fill snare"]).contains("Pins: 4 of 4.")
 }
 
 // The player goes by the words alone, so they may pull any pin that those don't rule out.
@@ -519,10 +490,10 @@ test "a fill over the budget is accepted just when its advice has been taken" (
   seed: u64,
 ) {
   var game = Game.new(), rng = random.new(seed)
-  _ = game.play(["tune {index + 1}"])
+  _ = play(edit game, ["tune {index + 1}"])
   for pin in mess { _ = game.respond(line_to_place(pin)) }
   drum = each(Drum.all)
-  refusal = game.play(["fill {drum.name}"])
+  refusal = play(edit game, ["fill {drum.name}"])
   if not refusal.starts_with("That makes") { return }
 
   var allowed = game.shelf.current().wheels.pins.filter(pin => {
@@ -532,7 +503,7 @@ test "a fill over the budget is accepted just when its advice has been taken" (
   rng.shuffle(edit allowed)
   for at, pin in allowed {
     _ = game.respond(line_for("pull", [pin.hole]))
-    if game.play(["fill {drum.name}"]).contains("Pins: ") {
+    if play(edit game, ["fill {drum.name}"]).contains("Pins: ") {
       expect refusal.contains("Pull {at + 1} ")
       return
     }
@@ -557,308 +528,6 @@ test "filling a drum that the card never plays isn't help" {
   expect status_after(["s c 2 1", "s b 4 1", "s s 6 3", "fill cymbal"])
     == "restored with 2 pins, unaided"
   expect help_after(["answer", "strike cymbal 2 1", "fill cymbal"]) == :answer
-}
-
-// With few cards, wheels and notches, generated steps often meet the same ones.
-type Small = Int where 0 <= it <= 2
-type Notches = List<Small> where 1 <= it.size <= 3
-
-type Step =
-  | place(Action, Drum, wheel: Small, Notches)
-  | pull(Drum, wheel: Small, Notches)
-  | place_next_of_solution
-  | place_solution
-  | place_spare
-  | pull_spare
-  | pull_oldest
-  | undo
-  | clear
-  | tune(Small)
-  | random(Small)
-  | hint(Drum?)
-  | hint_twice
-  | answer
-  | fill(Drum)
-  | list
-  | fold
-  | nonsense
-  | restart
-
-// A plain model of a sitting. For each card it keeps every position that an undo could reach, and
-// the last of them is what's on the wheels.
-type Model {
-  game: Game = Game.new(),
-  card: Text = "tune 1",
-  positions: Map<Text, List<List<Pin>>> = Map.of_pairs([("tune 1", [[]])]),
-  drum: Drum = :bass,
-  last_hint: Hint? = none,
-  hinted: Set<Text> = Set(),
-  answered: Set<Text> = Set(),
-  wins: List<(Text, Score)> = [],  // all of them, even those made by an undo
-}
-
-// The help, from 0 to 2, and then the pins.
-type Score = (Int, Int)
-
-fn Model.best(self, card: Str) -> Score? {
-  @wins.filter(win => win.0 == card).map(win => win.1).min()
-}
-
-fn Model.score_move(edit self, reply: Str, is_undo: Bool = false) {
-  best = @best(@card)
-  is_won = model_slip(@solution(), @placed()) is none
-  had = if @answered.has(@card) { 2 } else if @hinted.has(@card) { 1 } else { 0 }
-  if is_won { @wins.push((@card, (had, @placed().size))) }
-
-  if is_won
-      and not is_undo
-      and best is some((least, pins))
-      and @placed().size < pins
-      and had > least {
-    expect reply.ends_with(
-      "\nYour best stays at {pins} pins, which took less help.\nType next for another tune."
-    )
-  } else {
-    expect not reply.contains("Your best")
-  }
-
-  if best is some((_, pins)) and @best(@card) != best {
-    expect reply.ends_with("\nThat beats your best of {pins} pins.\nType next for another tune.")
-  } else {
-    expect not reply.contains("That beats")
-  }
-}
-
-fn Model.status(self, card: Str) -> Text {
-  if @best(card) is some((had, pins)) {
-    return "restored with {pins} pins" + [", unaided", " and hints", " and the answer"][had]
-  }
-
-  if @positions.get(card) is some([.., [_, ..]]) { "started" } else { "" }
-}
-
-fn Model.expect_lists(edit self) {
-  tunes_reply = @game.play(["tunes"])
-  for at, line in tunes_reply.lines() {
-    expect line.ends_with("beats  {@status("tune {at + 1}")}".trim_end())
-  }
-
-  rows = ["random easy 0", "random easy 1", "random easy 2"]
-    .filter(card => @status(card) != "")
-    .map(card => (if card == @card { "> " } else { "  " }) + "{card}: {@status(card)}")
-  expect @game.play(["attic"])
-    == if rows.is_empty() { "You have no work on random cards." } else { rows.join("\n") }
-}
-
-fn Model.placed(self) -> List<Pin> { @positions[@card].last() else panic("there's always one") }
-
-fn Model.solution(self) -> List<Pin> { @game.shelf.current().puzzle.known.pins }
-
-fn Model.is_wrong(self, drum: Drum) -> Bool {
-  model_drum_slip(@solution(), @placed(), drum) is not none
-}
-
-// The reply ends with the board, and then either a true win or a nudge about the right drum.
-fn Model.expect_board(self, reply: Str) {
-  drawn = board.draw(@game.shelf.current(), @drum).join("\n")
-  below = reply.cut_text(drawn + "\n").1 else panic("no board")
-  if model_followed(@solution(), @placed(), @drum) is some(followed) {
-    expect below.lines().size == 1 and below.ends_with("Type hint for more.")
-    expect below.contains(followed.name) or below.contains("out of pins")
-  } else {
-    cycle = model_cycle(@solution() + @placed())
-    expect below.starts_with("*** {won} All {cycle} beats match,") and not below.contains("hint")
-  }
-}
-
-fn Model.move(edit self, line: Str, next: [Pin], drum: Drum) {
-  reply = @game.play([line])
-  if Set.of(next) == Set.of(@placed()) {
-    expect reply == "The wheels are already that way."
-  } else {
-    @positions[@card].push(next)
-    @drum = drum
-    @expect_board(reply)
-    @score_move(reply)
-  }
-}
-
-fn line_for(verb: Str, holes: [Hole]) -> Text {
-  notches = holes.map(hole => "{hole.notch + 1}").join(" ")
-  "{verb} {holes[0].drum.name} {holes[0].size} {notches}"
-}
-
-fn Model.place(edit self, action: Action, holes: [Hole]) {
-  var next = @placed()
-  for hole in holes {
-    next.retain(pin => pin.hole != hole)
-    next.push(Pin { action, hole })
-  }
-
-  line = line_for(action.name, holes)
-  budget = @game.shelf.current().puzzle.budget
-  if next.size <= budget { return @move(line, next, holes[0].drum) }
-
-  advice = if Set.of(holes).size > budget {
-    "Name fewer notches."
-  } else if next.size == budget + 1 {
-    "Pull 1 other pin first."
-  } else {
-    "Pull {next.size - budget} other pins first."
-  }
-
-  expect @game.play([line]) == "That makes {next.size} pins, and you have only {budget}. {advice}"
-}
-
-fn Model.pull(edit self, holes: [Hole]) {
-  line = line_for("pull", holes)
-  if holes.first_where(hole => @placed().all(pin => pin.hole != hole)) is some(empty) {
-    expect @game.play([line])
-      == "There's no {empty.drum.name} pin at notch {empty.notch + 1} of wheel {empty.size}."
-  } else {
-    @move(line, @placed().filter(pin => not holes.has(pin.hole)), holes[0].drum)
-  }
-}
-
-fn Model.fill(edit self, drum: Drum) {
-  var next = @placed()
-  next.retain(pin => pin.hole.drum != drum)
-  for pin in @solution() {
-    if pin.hole.drum == drum { next.push(pin) }
-  }
-
-  line = "fill {drum.name}"
-  budget = @game.shelf.current().puzzle.budget
-  if not @is_wrong(drum) {
-    expect @game.play([line]) == "The {drum.name} already matches the card."
-  } else if next.size > budget {
-    pins = if next.size == budget + 1 { "1 pin" } else { "{next.size - budget} pins" }
-    expect @game.play([line])
-      == "That makes {next.size} pins, and you have only {budget}. "
-        + "Pull {pins} from the other drums first."
-  } else {
-    if @solution().any(pin => pin.hole.drum == drum) { @answered.add(@card) }
-    @move(line, next, drum)
-    expect not @is_wrong(drum)
-  }
-}
-
-fn Model.undo(edit self) {
-  reply = @game.play(["undo"])
-  if @positions[@card].size == 1 {
-    expect reply == "There's nothing to undo."
-  } else {
-    _ = @positions[@card].pop()
-    @expect_board(reply)
-    @score_move(reply, is_undo: true)
-  }
-}
-
-fn Model.turn_to(edit self, line: Str) {
-  reply = @game.play([line])
-  @card = line
-  _ = @positions.get_or_insert(line, [[]])
-  @drum = :bass
-  @last_hint = none
-  expect reply.lower_ascii().contains(line)
-  @expect_board(reply)
-}
-
-fn Model.restart(edit self) {
-  saved = bytes.try_decode<Saved>(bytes.encode(@game.saved())) else panic("it can't be read")
-  resumed = Game.resume(saved) else panic("it's refused")
-  expect resumed.welcome().join("\n") == replies.introduction + "\n\n" + @game.play([@card])
-  @game = resumed
-  @drum = :bass
-  @last_hint = none
-}
-
-// A move is given just when its clue was the last one given on this card.
-fn Model.hint(edit self, about: Drum?) {
-  reply = @game.play(["hint " + (about.map(drum => drum.name) else "")])
-  if about is some(drum) {
-    expect (reply == "The {drum.name} already matches the card.") == not @is_wrong(drum)
-    if not @is_wrong(drum) { return }
-    @drum = drum
-  }
-
-  is_won = model_slip(@solution(), @placed()) is none
-  expect reply.starts_with("You need no hint") == is_won
-  if is_won { return }
-
-  // A new adviser gives the clue and then the move, in words that adviser.tests checks.
-  var adviser = Adviser.new(), attempt = copy @game.shelf.current()
-  adviser.listen_to(@drum)
-  clue = adviser.ask(edit attempt).join("\n")
-  move = adviser.ask(edit attempt).join("\n")
-  found = hint.starting_with(@game.shelf.current(), @drum)
-  expect reply == if @last_hint == found { move } else { clue }
-  @last_hint = found
-  @hinted.add(@card)
-}
-
-fn holes_at(drum: Drum, wheel: Small, notches: Notches) -> List<Hole> {
-  notches.map(notch => Hole { drum, size: 3 + wheel, notch })
-}
-
-fn Model.take_step(edit self, step: Step) {
-  match step {
-    :place(action, drum, wheel, notches) => @place(action, holes_at(drum, wheel, notches))
-    :pull(drum, wheel, notches) => @pull(holes_at(drum, wheel, notches))
-    :place_next_of_solution => if @solution().first_where(pin => not @placed().has(pin))
-        is some(pin) {
-      @place(pin.action, [pin.hole])
-    }
-    :place_solution => for pin in @solution() { @place(pin.action, [pin.hole]) }
-    :place_spare => @place(:muffle, holes_at(:cymbal, 0, [0]))
-    :pull_spare => if @placed().first_where(pin => not @solution().has(pin)) is some(pin) {
-      @pull([pin.hole])
-    }
-    :pull_oldest => if @placed().first() is some(pin) { @pull([pin.hole]) }
-    :undo => @undo()
-    :clear => @move("clear", [], @drum)
-    :tune(index) => @turn_to("tune {index + 1}")
-    :random(number) => @turn_to("random easy {number}")
-    :hint(about) => @hint(about)
-    :hint_twice => for _ in 0..2 { @hint(none) }
-    :answer => {
-      _ = @game.play(["answer"])
-      @answered.add(@card)
-    }
-    :fill(drum) => @fill(drum)
-    :list => @expect_lists()
-    :fold => _ = @game.play(["fold snare 5"])
-    :restart => @restart()
-    :nonsense => expect @game.play(["strike bass 4 1 5"]) == "Wheel 4 has notches 1 to 4."
-  }
-
-  expect Set.of(@game.shelf.current().wheels.pins) == Set.of(@placed())
-  @expect_board(@game.play(["show"]))
-}
-
-test "a session agrees with a plain model" (steps: List<Step>) {
-  var model = Model {}
-  for step in steps { model.take_step(step) }
-  model.expect_lists()
-}
-
-test "a long session agrees with a plain model" (steps: [Step; 60]) {
-  var model = Model {}
-  for step in steps { model.take_step(step) }
-  model.expect_lists()
-}
-
-// Few generated sessions win a card twice, so these start from a win that can be shortened.
-test "a session that trims a win agrees with a plain model" (rounds: [[Step; 2]; 3]) {
-  var model = Model {}
-  model.take_step(:random(0))
-  model.place(:muffle, holes_at(:cymbal, 0, [0, 1]))
-  model.take_step(:place_solution)
-  for [before, after] in rounds {
-    for step in [before, :pull_spare, after] { model.take_step(step) }
-  }
-
-  model.expect_lists()
 }
 
 test "a pin that was swapped in its hole gets a new clue, even in the same words" {

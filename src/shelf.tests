@@ -1,4 +1,5 @@
 import ./game { Game }
+import ./player { play }
 import ./tunes
 import ./wheels { Wheels, strike }
 import ./win { Win }
@@ -14,7 +15,7 @@ type Forgery =
 
 test "a saved game that breaks a rule is refused, on whichever card" {
   var game = Game.new()
-  for line in ["s b 4 1", "s s 12 3 9", each("tune 1", "tune 2")] { _ = game.respond(line) }
+  _ = play(edit game, ["s b 4 1", "s s 12 3 9", each("tune 1", "tune 2")])
   var saved = game.saved()
   expect Game.resume(saved) is not none
 
