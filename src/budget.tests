@@ -53,32 +53,39 @@ test "a drum's own pin makes room for a strike but not for a fill, and the advic
   expect play(edit game, ["pull bass 12 7 11", "fill snare"]).contains("Pins: 4 of 4.")
 }
 
+// Pulls these pins in a random order, and tries the line again after each. Returns how many had to
+// come out for it to be accepted, or none if it never was.
+fn pulls_until_accepted(edit game: Game, line: Str, take pins: List<Pin>, seed: u64) -> Int? {
+  var rng = random.new(seed)
+  rng.shuffle(edit pins)
+  for at, pin in pins {
+    _ = game.respond(line_for("pull", [pin.hole]))
+    if play(edit game, [line]).contains("Pins: ") { return at + 1 }
+  }
+
+  none
+}
+
 data Move { action: Action, hole: Hole, more_notches: List<u8> }
 
-// Pulls the other pins in a random order, and tries the move again after each.
 test "a move over the budget is accepted just when its advice has been taken" (
   position: Position,
   move: Move,
   seed: u64,
 ) {
-  var game = game_at(position), rng = random.new(seed)
+  var game = game_at(position)
   holes = [move.hole]
     + move.more_notches.map(number => Hole { ..move.hole, notch: Int(number) % move.hole.size })
   line = line_for(move.action.name, holes)
   refusal = play(edit game, [line])
   if not refusal.starts_with("That makes") { return }
 
-  var others = game.shelf.current().wheels.pins.filter(pin => not holes.has(pin.hole))
-  rng.shuffle(edit others)
-  for at, pin in others {
-    _ = game.respond(line_for("pull", [pin.hole]))
-    if play(edit game, [line]).contains("Pins: ") {
-      expect refusal.contains("Pull {at + 1} other pin")
-      return
-    }
+  others = game.shelf.current().wheels.pins.filter(pin => not holes.has(pin.hole))
+  if pulls_until_accepted(edit game, line, others, seed) is some(count) {
+    expect refusal.contains("Pull {count} other pin")
+  } else {
+    expect refusal.ends_with("Name fewer notches.")
   }
-
-  expect refusal.ends_with("Name fewer notches.")
 }
 
 // The player goes by the words alone, so they may pull any pin that those don't rule out.
@@ -87,25 +94,19 @@ test "a fill over the budget is accepted just when its advice has been taken" (
   mess: [Pin; 12],
   seed: u64,
 ) {
-  var game = Game.new(), rng = random.new(seed)
+  var game = Game.new()
   _ = play(edit game, ["tune {index + 1}"])
   for pin in mess { _ = game.respond(line_to_place(pin)) }
   drum = each(Drum.all)
-  refusal = play(edit game, ["fill {drum.name}"])
+  line = "fill {drum.name}"
+  refusal = play(edit game, [line])
   if not refusal.starts_with("That makes") { return }
 
-  var allowed = game.shelf.current().wheels.pins.filter(pin => {
+  allowed = game.shelf.current().wheels.pins.filter(pin => {
     pin.hole.drum != drum or not refusal.contains("from the other drums")
   })
 
-  rng.shuffle(edit allowed)
-  for at, pin in allowed {
-    _ = game.respond(line_for("pull", [pin.hole]))
-    if play(edit game, ["fill {drum.name}"]).contains("Pins: ") {
-      expect refusal.contains("Pull {at + 1} ")
-      return
-    }
-  }
-
-  panic("no number of pins was enough")
+  count =
+    pulls_until_accepted(edit game, line, allowed, seed) else panic("no number of pins was enough")
+  expect refusal.contains("Pull {count} ")
 }

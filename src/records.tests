@@ -69,28 +69,16 @@ test "a tie keeps the old record" {
 
 const best_stays = "Your best stays at 3 pins, which took less help."
 
-test "less help is better than fewer pins" {
-  var game = Game.new()
-  expect play(edit game, [
-    "strike bass 4 1",
-    "strike snare 12 3 9",
-    "undo",
-    "hint",
-    "strike snare 6 3",
-  ]).ends_with("again. ***\n{best_stays}\nType next for another tune.")
-  expect play(edit game, ["tunes"]).contains("restored with 3 pins, unaided\n")
-}
-
 test "a shorter win with more help is told why it isn't the record, in that reply alone" {
   var game = Game.new()
-  expect play(edit game, ["s b 4 1", "s s 12 3 9", "pull snare 12 3 9", "hint", "strike snare 6 3"])
+  _ = play(edit game, ["s b 4 1", "s s 12 3 9", each("undo", "pull snare 12 3 9"), "hint"])
+  expect play(edit game, ["strike snare 6 3"])
     .ends_with("again. ***\n{best_stays}\nType next for another tune.")
   for line in ["show", "muffle cymbal 2 1", "undo", "tune 1"] {
     reply = play(edit game, [line])
     expect reply.contains(won) and not reply.contains("Your best")
+    expect play(edit game, ["tunes"]).contains("restored with 3 pins, unaided\n")
   }
-
-  expect play(edit game, ["tunes"]).contains("restored with 3 pins, unaided\n")
 }
 
 test "a fill or a pull that wins with fewer pins and more help is told so too" {
