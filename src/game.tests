@@ -29,8 +29,6 @@ test "fill replies as any move does, and is refused once the drum is right" {
     The bass has a steady pulse that you haven't used. Type hint for more.
     """
   expect play(edit game, ["fill snare"]) == "The snare already matches the card."
-  expect play(edit game, ["help"])
-    .contains("a solution\nfill DRUM                   put in the answer's pins for one drum\n")
 }
 
 test "fill leaves the other drums alone, and one undo takes it back" {
@@ -40,7 +38,7 @@ test "fill leaves the other drums alone, and one undo takes it back" {
   expect play(edit game, ["undo"]) == before
 }
 
-test "fill spares a drum that's right with other pins, and empties one that the card never plays" {
+test "fill refuses a drum that's right with other pins, and empties one the card never plays" {
   var game = Game.new()
   before = play(edit game, ["strike snare 12 3 9"])
   expect play(edit game, ["fill snare"]) == "The snare already matches the card."
@@ -80,14 +78,25 @@ test "next goes on to random cards after the book, and then keeps to the level" 
   expect reply_to(["random easy 1", "next"]) != reply_to(["random easy 1"])
 }
 
-test "fold shows the drum and wheel that were named, and help lists the commands" {
+test "fold shows the drum and wheel that were named" {
   expect reply_to(["tune 3", "s s 2 2", "fold snare 5"]) == """
            snare card       yours
     notch  1  2  3  4  5    1  2  3  4  5
         1  .  x  .  x  .    .  x  .  x  .
         6  .  .  x  .  x    x  .  x  .  x
     """
-  words = reply_to(["help"]).replace(",", "").words().list()
-  expect "strike muffle pull undo clear show fold hint answer tunes tune next random attic quit".words()
-    .all(verb => words.has(verb))
+}
+
+test "help lists every command" {
+  reply = reply_to(["help"])
+  words = reply.replace(",", "").words().list()
+  verbs =
+    "strike muffle pull undo clear show fold hint answer fill tunes tune next random attic quit"
+  for verb in verbs.words() { expect words.has(verb) }
+  expect reply.contains(
+    "a solution\nfill DRUM                   put in the answer's pins for one drum\n"
+  )
+  expect reply.contains(
+    "hard card\nattic                       list your work on random cards\nquit"
+  )
 }

@@ -8,8 +8,6 @@ test "the list of tunes counts the player's own pins" {
 test "the attic leaves out tunes, and random cards with no pin and no record" {
   expect reply_to(["s b 4 1", "random easy 1", "answer", "random", "s b 4 1", "clear", "attic"])
     == "You have no work on random cards."
-  expect reply_to(["help"])
-    .contains("hard card\nattic                       list your work on random cards\nquit")
 }
 
 test "the attic is in order of level, and then of number" {

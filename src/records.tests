@@ -14,7 +14,7 @@ test "each card remembers the most help that it has had" {
   expect help_after(["answer", "tune 2", "tune 1"]) == :answer
 }
 
-test "a fill that's accepted counts as the answer, and spoils no record" {
+test "filling a drum that the card plays counts as the answer, and spoils no record" {
   expect reply_to(["s b 4 1", "fill snare"]) == reply_to(["s b 4 1", "s s 6 3"])
   expect status_after(["s b 4 1", "fill snare"]) == "restored with 2 pins and the answer"
   expect status_after(["fill bass", "undo", "s b 4 1", "s s 6 3"])
