@@ -19,8 +19,8 @@ type Step =
   | pull(Drum, wheel: Small, Notches)
   | place_next_of_solution
   | place_solution
-  | place_spare
-  | pull_spare
+  | place_stray
+  | pull_stray
   | pull_oldest
   | undo
   | clear
@@ -43,29 +43,42 @@ type Model {
   positions: Map<Text, List<List<Pin>>> = Map.of_pairs([("tune 1", [[]])]),
   drum: Drum = :bass,
   last_hint: Hint? = none,
-  hinted: Set<Text> = Set(),
-  answered: Set<Text> = Set(),
+  helped: Map<Text, Aid> = Map(),
   wins: List<(Text, Score)> = [],  // all of them, even those made by an undo
 }
 
-// The help, from 0 to 2, and then the pins.
-type Score = (Int, Int)
+// The model's own scale of help, from the least to the most.
+table Aid | words: Str {
+  unaided | ", unaided"
+  hints   | " and hints"
+  answer  | " and the answer"
+}
+
+data Score { aid: Aid, pins: Int }
+
+fn Model.aid(self) -> Aid { @helped.get(@card) else :unaided }
+
+fn Model.note_aid(edit self, aid: Aid) {
+  if Int(aid) > Int(@aid()) { @helped[@card] = aid }
+}
 
 fn Model.best(self, card: Str) -> Score? {
-  @wins.filter(win => win.0 == card).map(win => win.1).min()
+  scores = @wins.filter(win => win.0 == card).map(win => win.1)
+  scores.min_by(score => (Int(score.aid), score.pins))
 }
 
 fn Model.score_move(edit self, reply: Str, is_undo: Bool = false) {
   best = @best(@card)
   is_won = model_slip(@solution(), @placed()) is none
-  had = if @answered.has(@card) { 2 } else if @hinted.has(@card) { 1 } else { 0 }
-  if is_won { @wins.push((@card, (had, @placed().size))) }
+  if is_won {
+    @wins.push((@card, Score { aid: @aid(), pins: @placed().size }))
+  }
 
   if is_won
       and not is_undo
-      and best is some((least, pins))
+      and best is some(Score { aid, pins })
       and @placed().size < pins
-      and had > least {
+      and Int(@aid()) > Int(aid) {
     expect reply.ends_with(
       "\nYour best stays at {pins} pins, which took less help.\nType next for another tune."
     )
@@ -73,7 +86,7 @@ fn Model.score_move(edit self, reply: Str, is_undo: Bool = false) {
     expect not reply.contains("Your best")
   }
 
-  if best is some((_, pins)) and @best(@card) != best {
+  if best is some(Score { pins, .. }) and @best(@card) != best {
     expect reply.ends_with("\nThat beats your best of {pins} pins.\nType next for another tune.")
   } else {
     expect not reply.contains("That beats")
@@ -81,10 +94,7 @@ fn Model.score_move(edit self, reply: Str, is_undo: Bool = false) {
 }
 
 fn Model.status(self, card: Str) -> Text {
-  if @best(card) is some((had, pins)) {
-    return "restored with {pins} pins" + [", unaided", " and hints", " and the answer"][had]
-  }
-
+  if @best(card) is some(best) { return "restored with {best.pins} pins{best.aid.words}" }
   if @positions.get(card) is some([.., [_, ..]]) { "started" } else { "" }
 }
 
@@ -184,7 +194,7 @@ fn Model.fill(edit self, drum: Drum) {
       == "That makes {next.size} pins, and you have only {budget}. "
         + "Pull {pins} from the other drums first."
   } else {
-    if @solution().any(pin => pin.hole.drum == drum) { @answered.add(@card) }
+    if @solution().any(pin => pin.hole.drum == drum) { @note_aid(:answer) }
     @move(line, next, drum)
     expect not @is_wrong(drum)
   }
@@ -241,7 +251,7 @@ fn Model.hint(edit self, about: Drum?) {
   found = hint.starting_with(@game.shelf.current(), @drum)
   expect reply == if @last_hint == found { move } else { clue }
   @last_hint = found
-  @hinted.add(@card)
+  @note_aid(:hints)
 }
 
 fn holes_at(drum: Drum, wheel: Small, notches: Notches) -> List<Hole> {
@@ -257,8 +267,8 @@ fn Model.take_step(edit self, step: Step) {
       @place(pin.action, [pin.hole])
     }
     :place_solution => for pin in @solution() { @place(pin.action, [pin.hole]) }
-    :place_spare => @place(:muffle, holes_at(:cymbal, 0, [0]))
-    :pull_spare => if @placed().first_where(pin => not @solution().has(pin)) is some(pin) {
+    :place_stray => @place(:muffle, holes_at(:cymbal, 0, [0]))
+    :pull_stray => if @placed().first_where(pin => not @solution().has(pin)) is some(pin) {
       @pull([pin.hole])
     }
     :pull_oldest => if @placed().first() is some(pin) { @pull([pin.hole]) }
@@ -270,7 +280,7 @@ fn Model.take_step(edit self, step: Step) {
     :hint_twice => for _ in 0..2 { @hint(none) }
     :answer => {
       _ = play(edit @game, ["answer"])
-      @answered.add(@card)
+      @note_aid(:answer)
     }
     :fill(drum) => @fill(drum)
     :list => @expect_lists()
@@ -302,7 +312,7 @@ test "a session that trims a win agrees with a plain model" (rounds: [[Step; 2];
   model.place(:muffle, holes_at(:cymbal, 0, [0, 1]))
   model.take_step(:place_solution)
   for [before, after] in rounds {
-    for step in [before, :pull_spare, after] { model.take_step(step) }
+    for step in [before, :pull_stray, after] { model.take_step(step) }
   }
 
   model.expect_lists()
