@@ -33,6 +33,18 @@ test "a full hole counts as a notch that's named, but needs no new pin" {
     == "That makes 5 pins, and you have only 3. Name fewer notches."
 }
 
+test "with the budget spent, swapping a pin in its hole can still win" {
+  var game = Game.new()
+  expect play(edit game, ["tune 3", "strike bass 10 1 6", "strike snare 5 1", "strike snare 2 2"])
+    .contains("Pins: 4 of 4.\nThe snare has a regular silence that you haven't used.")
+  expect play(edit game, ["muffle snare 5 1"]).ends_with("""
+    Pins: 4 of 4.
+    *** The carousel turns! All 10 beats match, and round they go again. ***
+    It can be done with 3 pins, if you care to try.
+    Type next for another tune.
+    """)
+}
+
 test "a fill over the budget is told how many of the other drums' pins to pull" {
   var game = Game.new()
   expect play(edit game, ["tune 4", "strike bass 12 1 5 7 11", "fill snare"])

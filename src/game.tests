@@ -1,5 +1,43 @@
 import ./player { play, reply_to, won }
 
+// README.md shows this game.
+test "a hint leads to the win on tune 3, and next turns to tune 4" {
+  var game = Game.new()
+  expect play(edit game, ["tune 3", "strike bass 5 1", "strike snare 2 2"]).ends_with("""
+    Pins: 2 of 4.
+    The snare has a regular silence that you haven't used. Type hint for more.
+    """)
+  expect play(edit game, ["hint"]) == """
+    A silence in the snare comes round every 5 beats. Look at: fold snare 5
+    Ask again for the move.
+    """
+  expect play(edit game, ["hint"])
+    == "The snare is silent every 5 beats, starting on beat 1.\nTry: muffle snare 5 1"
+  expect play(edit game, ["muffle snare 5 1"]).ends_with("""
+    Pins: 3 of 4.
+    *** The carousel turns! All 10 beats match, and round they go again. ***
+    Type next for another tune.
+    """)
+  expect play(edit game, ["next"]).starts_with("== Tune 4: The False Friend (12 beats) ==\n")
+}
+
+test "short forms play as the long ones do, and exit ends the game" {
+  var short = Game.new(), long = Game.new()
+  for (typed, meant) in [
+    ("  S  B\t4 1 ", "strike bass 4 1"),
+    ("s b 4 1", "strike bass 4 1"),
+    ("m sn 3 3", "muffle snare 3 3"),
+    ("h", "hint"),
+    ("h s", "hint snare"),
+    ("u", "undo"),
+    ("", "show"),
+  ] {
+    expect short.respond(typed) == long.respond(meant)
+  }
+
+  expect play(edit short, ["exit"]) == "The organ winds down. Good night!" and short.is_over
+}
+
 test "typing in the answer wins each tune, at the last line and not before" {
   var game = Game.new()
   answer = play(edit game, ["tune {each(1..11)}", "answer"])

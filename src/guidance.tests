@@ -97,6 +97,28 @@ test "a pin that was swapped in its hole gets a new clue, even in the same words
     == "A pin on wheel 3 could be better spent.\nAsk again for the move."
 }
 
+test "a hint on the longest card lists the beats that its pulse skips" {
+  var game = Game.new()
+  expect play(edit game, ["tune 10", "hint", "hint"]) == """
+    The bass sounds every 3 beats, starting on beat 1, but is muffled on:
+      4 25 46 67 88
+    Try: strike bass 3 1
+    """
+  expect play(edit game, ["strike bass 3 1"]).ends_with("""
+    Pins: 1 of 11.
+    The bass has a regular silence that you haven't used. Type hint for more.
+    """)
+}
+
+test "a hint makes room on the drum that took too many pins" {
+  var game = Game.new()
+  _ = play(edit game, ["tune 3", "strike snare 10 2", "strike bass 10 1 6", "strike bass 5 1"])
+  expect play(edit game, ["hint"])
+    == "A pin on wheel 10 could be better spent.\nAsk again for the move."
+  expect play(edit game, ["hint"])
+    == "The solution I know does without one of your bass pins.\nTry: pull bass 10 1"
+}
+
 test "a hint pulls a misplaced pin, and doesn't take a finished drum apart" {
   expect reply_to(["s s 12 3 9", "s b 4 2", "hint bass", "hint"]).ends_with("Try: pull bass 4 2")
 }

@@ -24,3 +24,16 @@ test "the attic is in order of level, and then of number" {
       random hard 1: started
     """
 }
+
+test "the card that the player is on takes its place in the attic's order, even the first" {
+  var game = Game.new()
+  for card in ["medium 5", "easy 9", "easy -3"] {
+    _ = play(edit game, ["random {card}", "muffle cymbal 2 1"])
+  }
+
+  expect play(edit game, ["attic"]) == """
+    > random easy -3: started
+      random easy 9: started
+      random medium 5: started
+    """
+}

@@ -62,6 +62,15 @@ test "a pull can beat a record, and that's said after the other remarks" {
     """)
 }
 
+test "a better win is remarked on once, and not when it's undone or made again" {
+  var game = Game.new()
+  first = play(edit game, ["muffle cymbal 7 1", "strike bass 4 1", "strike snare 6 3"])
+  expect play(edit game, ["pull cymbal 7 1"])
+    .ends_with("again. ***\nThat beats your best of 3 pins.\nType next for another tune.")
+  expect play(edit game, ["undo"]) == first
+  expect play(edit game, ["pull cymbal 7 1"]).ends_with("again. ***\nType next for another tune.")
+}
+
 test "a tie keeps the old record" {
   expect not reply_to(["s b 4 1", "s s 12 3 9", "undo", "m c 2 1", "s s 6 3"])
     .contains("That beats")

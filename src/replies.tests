@@ -14,6 +14,25 @@ test "refusals are explained, and leave the board as it was" {
   expect play(edit game, ["undo", "undo"]) == "There's nothing to undo."
 }
 
+test "mistakes and refusals are each answered in a line, and leave nothing to undo" {
+  var game = Game.new()
+  for (line, reply) in [
+    ("strike bass 4", "Name a drum, a wheel and a notch, as in: strike bass 4 1"),
+    ("p", "Name a drum, a wheel and a notch, as in: pull bass 4 1"),
+    ("strike gong 4 1", "The drums are bass, snare and cymbal."),
+    ("muffle bass 13 1", "The wheels' sizes are 2 to 12."),
+    ("strike bass 4 1 5", "Wheel 4 has notches 1 to 4."),
+    ("pull bass 4 1", "There's no bass pin at notch 1 of wheel 4."),
+    ("clear", "The wheels are already that way."),
+    ("tune 11", "Choose a tune from 1 to 10, as in: tune 2"),
+    ("random 7", "Choose easy, medium or hard, and a number if you like: random hard 7"),
+    ("undo 2", "I don't understand that. Type help to see the commands."),
+    ("undo", "There's nothing to undo."),
+  ] {
+    expect play(edit game, [line]) == reply
+  }
+}
+
 test "a win with a spare pin says that there's a shorter way" {
   expect reply_to(["s b 4 1", "s s 12 3 9"]).ends_with("""
     Pins: 3 of 3.
