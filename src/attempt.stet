@@ -124,16 +124,30 @@ pub spec fn is_scored(before: Attempt, after: Attempt) -> Bool {
   if after.is_won() and is_best { after.record == win } else { after.record == before.record }
 }
 
+// A drum that the card never plays has no answer to give away.
+spec fn help_from_fill(drum: Drum, puzzle: Puzzle) -> Help {
+  if any beat: Size { puzzle.card.plays(drum, beat) } { :answer } else { :unaided }
+}
+
+// A move's kind decides its remedy if it's over the budget, and whether it counts as help.
+type MoveKind = place(pins: Size) | take_out | fill(Drum)
+
+fn MoveKind.remedy(self, excess: Int, budget: Int) -> Remedy {
+  match self {
+    :place(pins) if pins > budget => :name_fewer
+    :place(_) | :take_out => :pull_others(excess)
+
+    // The drum's own pins come out anyway, so pulling them would make no room.
+    :fill(_) => :pull_other_drums(excess)
+  }
+}
+
 // Every move goes through here, so that it's held to the budget, is scored and can be undone.
-// Returns how the win stands against the record, or none if the move doesn't win.
-fn Attempt.move_to(
-  edit self,
-  take next: Wheels,
-  pins_placed: Size = 0,
-  help: Help = :unaided,
-) -> Standing? {
+// Returns how its win stands against the record, or none if it doesn't win.
+fn Attempt.move_to(edit self, take next: Wheels, kind: MoveKind) -> Standing? {
   claim succeeds == (old next.pins.size <= @puzzle.budget and old next != old @wheels)
   claim if succeeds {
+    help: Help = if kind is :fill(drum) { help_from_fill(drum, @puzzle) } else { :unaided }
     @wheels == old next and is_helped_move(help, old self, self)
   } else {
     self == old self
@@ -143,12 +157,11 @@ fn Attempt.move_to(
 
   excess = next.pins.size - @puzzle.budget
   if excess > 0 {
-    remedy: Remedy = if pins_placed > @puzzle.budget { :name_fewer } else { :pull_others(excess) }
-    fail Refusal.over_budget(next.pins.size, remedy)
+    fail Refusal.over_budget(next.pins.size, kind.remedy(excess, @puzzle.budget))
   }
 
   if next == @wheels { fail Refusal.no_change }
-  @note_help(help)
+  if kind is :fill(drum) and @puzzle.card.drums().has(drum) { @note_help(:answer) }
   @past.push(replace(edit @wheels, next))
   if not @puzzle.card.is_played_by(@wheels) { return none }
 
@@ -224,7 +237,7 @@ pub fn Attempt.place(edit self, pins: [Pin]) -> ignorable Standing? {
   proof pigeonhole(pins, pin => pin, next.pins)
   proof pigeonhole(next.pins, pin => pin, pins + others)
 
-  @move_to(next, pins_placed: pins.size)
+  @move_to(next, :place(pins.size))
 }
 
 // These holes are empty, and the others are as they were.
@@ -262,7 +275,7 @@ pub fn Attempt.pull(edit self, holes: [Hole]) -> ignorable Standing? {
     if not next.pull(hole) { fail Refusal.empty_hole(hole) }
   }
 
-  @move_to(next)
+  @move_to(next, :take_out)
 }
 
 // How many pins the wheels would carry with this drum filled in.
@@ -272,11 +285,6 @@ pub spec fn Attempt.pins_to_fill(self, drum: Drum) -> Int {
 
 pub spec fn Attempt.can_fill(self, drum: Drum) -> Bool {
   not agree_forever(@puzzle.card, @wheels, drum) and @pins_to_fill(drum) <= @puzzle.budget
-}
-
-// A drum that the card never plays has no answer to give away.
-spec fn help_from_fill(drum: Drum, puzzle: Puzzle) -> Help {
-  if any beat: Size { puzzle.card.plays(drum, beat) } { :answer } else { :unaided }
 }
 
 // One move gave this drum just the known solution's pins. The other drums have the pins that they
@@ -322,16 +330,10 @@ pub fn Attempt.fill(edit self, drum: Drum) -> ignorable Standing? {
   if @puzzle.card.first_slip(@wheels, drum) is none { fail Refusal.already_matches(drum) }
   next = @wheels.with_drum_from(@puzzle.known, drum)
 
-  // This drum's own pins come out anyway, so pulling them would make no room.
-  excess = next.pins.size - @puzzle.budget
-  if excess > 0 {
-    fail Refusal.over_budget(next.pins.size, :pull_other_drums(excess))
-  }
-
   // The drum was wrong and will be right, so this is a change.
   prove agree_forever(@puzzle.card, next, drum)
 
-  @move_to(next, help: if @puzzle.card.drums().has(drum) { :answer } else { :unaided })
+  @move_to(next, :fill(drum))
 }
 
 pub fn Attempt.clear(edit self) -> ignorable Standing? {
@@ -343,7 +345,7 @@ pub fn Attempt.clear(edit self) -> ignorable Standing? {
     self == old self
   }
 
-  @move_to(Wheels.new())
+  @move_to(Wheels.new(), :take_out)
 }
 
 pub spec fn Attempt.can_undo(self) -> Bool { not @past.is_empty() }
