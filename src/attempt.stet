@@ -16,25 +16,23 @@ pub type Attempt {
   claim every earlier in @past { earlier.pins.size <= @puzzle.budget }
 
   // The record is a real win, and an undo can't reach a better one.
-  claim if @record is some(win) { is_fair(win, @puzzle, @help) }
-  claim is_counted(@wheels, @puzzle, @help, @record)
-  claim every earlier in @past { is_counted(earlier, @puzzle, @help, @record) }
+  claim if @record is some(win) { is_real_win(win, @puzzle, @help) }
+  claim not would_set_record(@wheels, @puzzle, @help, @record)
+  claim every earlier in @past { not would_set_record(earlier, @puzzle, @help, @record) }
 
 // Whether a player who has now had this much help could have made this win.
-fn is_fair(win: Win, puzzle: Puzzle, help: Help) -> Bool {
+fn is_real_win(win: Win, puzzle: Puzzle, help: Help) -> Bool {
   win.wheels.pins.size <= puzzle.budget
     and Int(win.help) <= Int(help)
     and puzzle.card.is_played_by(win.wheels)
 }
 
-fn sets_record(wheels: Wheels, puzzle: Puzzle, help: Help, record: Win?) -> Bool {
+// Whether these wheels win, and are better than any record. Empty wheels don't count, since the
+// player starts with them and no move has scored them.
+fn would_set_record(wheels: Wheels, puzzle: Puzzle, help: Help, record: Win?) -> Bool {
+  if wheels.pins.is_empty() { return false }
   if record is some(best) and not Win { wheels, help }.beats(best) { return false }
   puzzle.card.is_played_by(wheels)
-}
-
-// The record takes account of this position. It needn't for empty wheels, which take no move.
-fn is_counted(wheels: Wheels, puzzle: Puzzle, help: Help, record: Win?) -> Bool {
-  wheels.pins.is_empty() or not sets_record(wheels, puzzle, help, record)
 }
 
 pub type Refusal =
@@ -73,14 +71,15 @@ pub fn Attempt.resume(take puzzle: Puzzle, work: Work) -> Attempt? {
   }
 
   Work { wheels, past, help, record } = work
-  if record is some(win) and not is_fair(win, puzzle, help) { return none }
-  if not work.allows(wheels, puzzle) { return none }
-  if not past.all(earlier => work.allows(earlier, puzzle)) { return none }
+  if record is some(win) and not is_real_win(win, puzzle, help) { return none }
+  if not work.is_legal_position(wheels, puzzle) { return none }
+  if not past.all(earlier => work.is_legal_position(earlier, puzzle)) { return none }
   Attempt { puzzle, wheels, past, help, record }
 }
 
-fn Work.allows(self, wheels: Wheels, puzzle: Puzzle) -> Bool {
-  wheels.pins.size <= puzzle.budget and is_counted(wheels, puzzle, @help, @record)
+// Whether these wheels may be on the organ, or in the undo history, beside this help and record.
+fn Work.is_legal_position(self, wheels: Wheels, puzzle: Puzzle) -> Bool {
+  wheels.pins.size <= puzzle.budget and not would_set_record(wheels, puzzle, @help, @record)
 }
 
 pub fn Attempt.is_won(self) -> Bool {
@@ -89,9 +88,13 @@ pub fn Attempt.is_won(self) -> Bool {
   @puzzle.card.is_played_by(@wheels)
 }
 
-// The help is now at least this much, and nothing else has changed.
-pub spec fn is_helped(help: Help, before: Attempt, after: Attempt) -> Bool {
+// The help is now this much, unless it was more already.
+spec fn raises_help_to(help: Help, before: Attempt, after: Attempt) -> Bool {
   Int(after.help) == max(Int(before.help), Int(help))
+}
+
+pub spec fn changes_only_help(help: Help, before: Attempt, after: Attempt) -> Bool {
+  raises_help_to(help, before, after)
     and after.puzzle == before.puzzle
     and after.wheels == before.wheels
     and after.past == before.past
@@ -99,21 +102,19 @@ pub spec fn is_helped(help: Help, before: Attempt, after: Attempt) -> Bool {
 }
 
 pub fn Attempt.note_help(edit self, help: Help) {
-  claim is_helped(help, old self, self)
+  claim changes_only_help(help, old self, self)
 
   if Int(help) > Int(@help) { @help = help }
 }
 
-// One move was made on the same puzzle, and it's the next that an undo will take back. `help` is
-// what the move itself counts as.
-pub spec fn is_helped_move(help: Help, before: Attempt, after: Attempt) -> Bool {
-  after.puzzle == before.puzzle
-    and after.past == before.past + [before.wheels]
-    and Int(after.help) == max(Int(before.help), Int(help))
+// The puzzle is the same, and the next undo will bring back the wheels from before.
+spec fn adds_undo_step(before: Attempt, after: Attempt) -> Bool {
+  after.puzzle == before.puzzle and after.past == before.past + [before.wheels]
 }
 
+// One move was made, and it didn't count as help.
 pub spec fn is_move(before: Attempt, after: Attempt) -> Bool {
-  is_helped_move(:unaided, before, after)
+  adds_undo_step(before, after) and after.help == before.help
 }
 
 // If the move won, and that's the first win or a better one, it's the record. Otherwise the old
@@ -148,7 +149,7 @@ fn Attempt.move_to(edit self, take next: Wheels, kind: MoveKind) -> Standing? {
   claim succeeds == (old next.pins.size <= @puzzle.budget and old next != old @wheels)
   claim if succeeds {
     help: Help = if kind is :fill(drum) { help_from_fill(drum, @puzzle) } else { :unaided }
-    @wheels == old next and is_helped_move(help, old self, self)
+    @wheels == old next and adds_undo_step(old self, self) and raises_help_to(help, old self, self)
   } else {
     self == old self
   }
@@ -290,10 +291,12 @@ pub spec fn Attempt.can_fill(self, drum: Drum) -> Bool {
 // One move gave this drum just the known solution's pins. The other drums have the pins that they
 // had.
 pub spec fn is_fill(drum: Drum, before: Attempt, after: Attempt) -> Bool {
-  is_helped_move(help_from_fill(drum, before.puzzle), before, after) and every pin: Pin {
-    source = if pin.hole.drum == drum { before.puzzle.known } else { before.wheels }
-    after.wheels.pins.has(pin) == source.pins.has(pin)
-  }
+  adds_undo_step(before, after)
+    and raises_help_to(help_from_fill(drum, before.puzzle), before, after)
+    and every pin: Pin {
+      source = if pin.hole.drum == drum { before.puzzle.known } else { before.wheels }
+      after.wheels.pins.has(pin) == source.pins.has(pin)
+    }
 }
 
 // Swaps this drum's pins for the known solution's.

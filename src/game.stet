@@ -2,7 +2,7 @@
 import random { Rng }
 import ./adviser { Adviser }
 import ./attempt {
-  Refusal, are_emptied, are_placed, is_fill, is_helped, is_move, is_scored, pins_needed,
+  Refusal, are_emptied, are_placed, changes_only_help, is_fill, is_move, is_scored, pins_needed,
 }
 import ./board
 import ./card { agree_forever }
@@ -92,10 +92,10 @@ fn Game.obey(edit self, order: Command) -> List<Text> {
         is_fill(drum, before, after) and agree_forever(before.puzzle.card, after.wheels, drum)
       :undo => is_move(after, before)
       :clear => is_move(before, after) and after.wheels.pins.is_empty()
-      :answer => is_helped(:answer, before, after)
-      :hint(none) if not before.is_won() => is_helped(:hints, before, after)
+      :answer => changes_only_help(:answer, before, after)
+      :hint(none) if not before.is_won() => changes_only_help(:hints, before, after)
       :hint(some(drum)) if not agree_forever(before.puzzle.card, before.wheels, drum) =>
-        is_helped(:hints, before, after)
+        changes_only_help(:hints, before, after)
       else => @shelf.work_on(old @shelf.source) == before
     }
   }
