@@ -1,6 +1,6 @@
 // The proof that the advice on a move over the budget works. The game never calls this code: it
 // plays the part of a player who's refused, pulls some pins and tries again.
-import ./attempt { Attempt, Refusal, Remedy, pins_needed }
+import ./attempt { Attempt, Refusal, pins_needed }
 import ./wheels { Drum, Hole, Pin, sound_alike }
 
 // Returns whether the second try went as the remedy said that it would. The player may choose any
@@ -13,7 +13,7 @@ pub fn by_pulling(edit attempt: Attempt, move: [Pin], chosen: [Hole]) -> Bool {
 
   claim succeeds and result
 
-  remedy = remedy_for(edit attempt, move) else return true
+  some(:over_budget(_, remedy)) = refusal_to_place(edit attempt, move) else return true
   spec before = attempt.wheels
   if not chosen.is_empty() { attempt.pull(chosen) }
 
@@ -27,25 +27,17 @@ pub fn by_pulling(edit attempt: Attempt, move: [Pin], chosen: [Hole]) -> Bool {
     pin => not after.is_filled(pin.hole),
   )
 
-  is_accepted(edit attempt, move) == (remedy is :pull_others(count) and chosen.size >= count)
+  (refusal_to_place(edit attempt, move) is none)
+    == (remedy is :pull_others(count) and chosen.size >= count)
 }
 
-fn remedy_for(edit attempt: Attempt, move: [Pin]) -> Remedy? {
+fn refusal_to_place(edit attempt: Attempt, move: [Pin]) -> Refusal? {
   proved require move.all_distinct(pin => pin.hole)
-  claim (result is none) == (pins_needed((old attempt).wheels, move) <= attempt.puzzle.budget)
+  claim (result is some(:over_budget(_, _)))
+    == (pins_needed((old attempt).wheels, move) > attempt.puzzle.budget)
 
-  attempt.place(move) catch refusal {
-    if refusal is :over_budget(_, remedy) { return remedy }
-  }
-
+  attempt.place(move) catch refusal { return refusal }
   none
-}
-
-fn is_accepted(edit attempt: Attempt, move: [Pin]) -> Bool {
-  proved require move.all_distinct(pin => pin.hole)
-
-  attempt.place(move) catch _ { return false }
-  true
 }
 
 // The same for a fill, where the player may choose any of the other drums' pins.
