@@ -25,7 +25,7 @@ pub fn Adviser.nudge(self, attempt: Attempt) -> Text? {
       "The {pin.hole.drum.name} has a steady pulse that you haven't used."
     :unused(pin) => "The {pin.hole.drum.name} has a regular silence that you haven't used."
     :clash(pin, _) => "One of your {pin.hole.drum.name} pins is fighting the card."
-    :no_room(_) | :idle(_) => "You're out of pins, so one will have to come out."
+    :no_room(_, _) => "You're out of pins, so one will have to come out."
   }
 
   "{subject} Type hint for more."
@@ -63,7 +63,7 @@ fn clue(found: Hint) -> Text {
       "A {what} in the {drum} comes round every {size} beats. Look at: fold {drum} {size}"
     }
     :clash(pin, beat) => "Listen to the {pin.hole.drum.name} on beat {beat + 1}."
-    :no_room(pin) | :idle(pin) => "A pin on wheel {pin.hole.size} could be better spent."
+    :no_room(pin, _) => "A pin on wheel {pin.hole.size} could be better spent."
   }
 }
 
@@ -81,11 +81,11 @@ fn spell_out(card: Card, found: Hint) -> List<Text> {
 
       ["Wheel {pin.hole.size} {harm}.", "Try: {line_to_pull(pin.hole)}"]
     }
-    :no_room(pin) => [
+    :no_room(pin, :stray) => [
       "The solution I know does without one of your {pin.hole.drum.name} pins.",
       "Try: {line_to_pull(pin.hole)}",
     ]
-    :idle(pin) => [
+    :no_room(pin, :idle) => [
       "The {pin.hole.drum.name} matches the card without one of its pins.",
       "Try: {line_to_pull(pin.hole)}",
     ]

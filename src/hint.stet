@@ -7,8 +7,12 @@ import ./wheels { Drum, Pin, Wheels }
 pub type Hint =
   | unused(Pin)             // a regularity of the card, as the pin that would make use of it
   | clash(Pin, beat: Size)  // a pin of the player's that goes against the card on this beat
-  | no_room(Pin)            // a pin to give up, since the budget is spent
-  | idle(Pin)               // one of the solution's to give up instead, so that no drum is spoiled
+  | no_room(Pin, Reason)    // a pin to give up, since the budget is spent
+
+// Why that's the pin to give up.
+pub type Reason =
+  | stray  // It isn't in the known solution.
+  | idle   // It is, but its drum is right both with it and without it.
 
 // All that the player may be told about a hint is so.
 pub spec fn is_true(hint: Hint, attempt: Attempt) -> Bool {
@@ -24,9 +28,10 @@ pub spec fn is_true(hint: Hint, attempt: Attempt) -> Bool {
 
     // A pin to pull is on the wheels, and is only the known solution's if it's idle.
     :clash(pin, beat) => placed.has(pin) and not solution.has(pin) and fights(pin, card, beat)
-    :no_room(pin) =>
+    :no_room(pin, :stray) =>
       placed.has(pin) and not solution.has(pin) and placed.size == attempt.puzzle.budget
-    :idle(pin) => placed.has(pin) and is_idle(pin, attempt) and placed.size == attempt.puzzle.budget
+    :no_room(pin, :idle) =>
+      placed.has(pin) and is_idle(pin, attempt) and placed.size == attempt.puzzle.budget
   }
 }
 
@@ -59,15 +64,15 @@ spec fn is_idle(pin: Pin, attempt: Attempt) -> Bool {
 
 // A hint spoils a drum that's right only if no pin is idle, and the wrong drums have none but the
 // known solution's.
-pub spec fn spares_finished_drums(hint: Hint, attempt: Attempt) -> Bool {
+pub spec fn protects_finished_drums(hint: Hint, attempt: Attempt) -> Bool {
   match hint {
     :unused(pin) | :clash(pin, _) =>
       not agree_forever(attempt.puzzle.card, attempt.wheels, pin.hole.drum)
-    :no_room(pin) => not is_needed(pin, attempt) or every other in attempt.wheels.pins {
+    :no_room(pin, :stray) => not is_needed(pin, attempt) or every other in attempt.wheels.pins {
       not is_idle(other, attempt)
         and (attempt.puzzle.known.pins.has(other) or is_needed(other, attempt))
     }
-    :idle(pin) => not is_needed(pin, attempt)
+    :no_room(pin, :idle) => not is_needed(pin, attempt)
   }
 }
 
@@ -77,11 +82,11 @@ pub fn for_drum(attempt: Attempt, drum: Drum) -> Hint? {
   claim terminates
   claim (result is none) == agree_forever(attempt.puzzle.card, attempt.wheels, drum)
   claim if result is some(hint) { is_true(hint, attempt) }
-  claim if result is some(hint) { spares_finished_drums(hint, attempt) }
+  claim if result is some(hint) { protects_finished_drums(hint, attempt) }
   claim if result is some(:unused(pin) | :clash(pin, _)) { pin.hole.drum == drum }
 
   // A pin of the known solution is given up only if each of the others would spoil a drum.
-  claim if result is some(:idle(_)) {
+  claim if result is some(:no_room(_, :idle)) {
     every other in attempt.wheels.pins {
       attempt.puzzle.known.pins.has(other) or is_needed(other, attempt)
     }
@@ -90,12 +95,7 @@ pub fn for_drum(attempt: Attempt, drum: Drum) -> Hint? {
   hint = try explain_first_slip(attempt, drum)
   if hint is :unused(pin) and not has_room_for(attempt, pin) {
     proof one_is_a_stray(attempt.wheels, attempt.puzzle.known, pin)
-    stray = pin_to_give_up(attempt, drum)
-    if not can_spare(stray, attempt) and first_idle_pin(attempt) is some(idle) {
-      return :idle(idle)
-    }
-
-    return :no_room(stray)
+    return make_room(attempt, drum)
   }
 
   hint
@@ -128,46 +128,48 @@ proof fn one_is_a_stray(wheels: Wheels, known: Wheels, missing: Pin) {
   if wheels.pins.all(pin => known.pins.has(pin)) { pigeonhole(wheels.pins, pin => pin, known.pins) }
 }
 
-fn pins_on(wheels: Wheels, drum: Drum) -> Int { wheels.pins.count(pin => pin.hole.drum == drum) }
+// Chooses the pin to give up, when the budget is spent and a pin of the known solution is missing.
+fn make_room(attempt: Attempt, mending: Drum) -> Hint {
+  strays = attempt.wheels.pins.filter(pin => not attempt.puzzle.known.pins.has(pin))
 
-// Takes a finished drum apart only as a last resort. Otherwise it prefers a drum that has more than
-// its share of pins, and then the drum that's being mended. That leaves alone a drum which the
-// player has solved in their own way at no extra cost.
-fn pin_to_give_up(attempt: Attempt, mending: Drum) -> Pin {
-  claim if is_needed(result, attempt) {
-    every other in attempt.wheels.pins {
-      attempt.puzzle.known.pins.has(other) or is_needed(other, attempt)
-    }
+  // The first choice is a stray that no finished drum needs.
+  harmless = strays.filter(pin => role_of(pin, attempt) != :needed)
+  if choose_stray(harmless, attempt, mending) is some(pin) { return :no_room(pin, :stray) }
+
+  // The second is an idle pin, by drum, then by wheel, then by notch.
+  idle = attempt.wheels.pins.filter(pin => role_of(pin, attempt) == :idle)
+  if idle.min_by(pin => (Int(pin.hole.drum), pin.hole.size, pin.hole.notch)) is some(pin) {
+    return :no_room(pin, :idle)
   }
 
-  known = attempt.puzzle.known
-  strays = attempt.wheels.pins.filter(pin => not known.pins.has(pin))
-  spare = strays.filter(pin => can_spare(pin, attempt))
-  choices = if spare.is_empty() { strays } else { spare }
-  choices.min_by(pin => {
-    drum = pin.hole.drum
-    (pins_on(attempt.wheels, drum) <= pins_on(known, drum), drum != mending)
-  }) else panic("a spent budget that lacks a pin of the solution has some other pin")
+  // As a last resort, a finished drum has to come apart.
+  pin = choose_stray(strays, attempt, mending)
+    else panic("a spent budget that lacks a pin of the solution has some other pin")
+  :no_room(pin, :stray)
 }
 
-fn can_spare(pin: Pin, attempt: Attempt) -> Bool {
-  claim result == not is_needed(pin, attempt)
+// Prefers a drum that has more than its share of pins, and then the drum that's being mended. That
+// leaves alone a drum which the player has solved in their own way at no extra cost.
+fn choose_stray(strays: [Pin], attempt: Attempt, mending: Drum) -> Pin? {
+  strays.min_by(pin => {
+    drum = pin.hole.drum
+    (pins_on(attempt.wheels, drum) <= pins_on(attempt.puzzle.known, drum), drum != mending)
+  })
+}
+
+fn pins_on(wheels: Wheels, drum: Drum) -> Int { wheels.pins.count(pin => pin.hole.drum == drum) }
+
+// What a pin does for its drum. Only a drum that's right has idle or needed pins.
+type Role = on_wrong_drum | idle | needed
+
+fn role_of(pin: Pin, attempt: Attempt) -> Role {
+  claim (result == :idle) == is_idle(pin, attempt)
+  claim (result == :needed) == is_needed(pin, attempt)
 
   card = attempt.puzzle.card
-  card.first_slip(attempt.wheels, pin.hole.drum) is not none
-    or card.first_slip(attempt.wheels.without(pin.hole), pin.hole.drum) is none
-}
-
-fn first_idle_pin(attempt: Attempt) -> Pin? {
-  claim (result is none) == every pin in attempt.wheels.pins { not is_idle(pin, attempt) }
-  claim if result is some(pin) { attempt.wheels.pins.has(pin) and is_idle(pin, attempt) }
-
-  idle = attempt.wheels.pins.filter(pin => {
-    attempt.puzzle.card.first_slip(attempt.wheels, pin.hole.drum) is none
-      and can_spare(pin, attempt)
-  })
-
-  idle.min_by(pin => (Int(pin.hole.drum), pin.hole.size, pin.hole.notch))
+  drum = pin.hole.drum
+  if card.first_slip(attempt.wheels, drum) is not none { return :on_wrong_drum }
+  if card.first_slip(attempt.wheels.without(pin.hole), drum) is none { :idle } else { :needed }
 }
 
 // A hint for this drum if it needs one, or else for another. Returns none once the puzzle is won.
@@ -177,7 +179,7 @@ pub fn starting_with(attempt: Attempt, preferred: Drum) -> Hint? {
   claim (result is none)
     == every drum: Drum { agree_forever(attempt.puzzle.card, attempt.wheels, drum) }
   claim if result is some(hint) { is_true(hint, attempt) }
-  claim if result is some(hint) { spares_finished_drums(hint, attempt) }
+  claim if result is some(hint) { protects_finished_drums(hint, attempt) }
   claim every drum: Drum {
     if is_followed(drum, attempt.puzzle.card, attempt.wheels, preferred) {
       result == for_drum(attempt, drum)

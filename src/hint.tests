@@ -30,7 +30,7 @@ test "with no pins left, the drum that took too many gives one up" {
     strike(:bass, 10, 6),
     strike(:bass, 5, 1),
   ])
-  expect for_drum(attempt, :snare) == :no_room(strike(:bass, 10, 1))
+  expect for_drum(attempt, :snare) == :no_room(strike(:bass, 10, 1), :stray)
 }
 
 test "with no pins left, a drum that's right keeps the pins that it needs" {
@@ -38,10 +38,11 @@ test "with no pins left, a drum that's right keeps the pins that it needs" {
   bass = [strike(:bass, 10, 1), strike(:bass, 10, 6)]
   misplaced = strike(:snare, 2, 1)
   expect for_drum(missing_step(bass + [misplaced, muffle(:snare, 5, 1)]), :snare)
-    == :no_room(misplaced)
+    == :no_room(misplaced, :stray)
 
   idle = muffle(:bass, 5, 2)
-  expect for_drum(missing_step(bass + [idle, strike(:snare, 2, 2)]), :snare) == :no_room(idle)
+  expect for_drum(missing_step(bass + [idle, strike(:snare, 2, 2)]), :snare)
+    == :no_room(idle, :stray)
 }
 
 test "if a finished drum has to come apart, it's the one that took too many pins" {
@@ -50,7 +51,7 @@ test "if a finished drum has to come apart, it's the one that took too many pins
   bass = [strike(:bass, 4, 1), strike(:bass, 10, 1), strike(:bass, 10, 6), muffle(:bass, 10, 9)]
   var attempt = Attempt.new(Puzzle.new(Wheels.of(tunes.book[5].pins), 0))
   attempt.place(snare[..] + bass)
-  expect for_drum(attempt, :cymbal) == :no_room(strike(:bass, 10, 1))
+  expect for_drum(attempt, :cymbal) == :no_room(strike(:bass, 10, 1), :stray)
 }
 
 test "idle pins are given up by drum, then by wheel, then by notch" {
@@ -59,7 +60,7 @@ test "idle pins are given up by drum, then by wheel, then by notch" {
   known = Wheels.of(left + [strike(:bass, 2, 1), strike(:cymbal, 3, 1)])
   var attempt = Attempt.new(Puzzle.new(known, 0))
   attempt.place(left.reversed() + [strike(:bass, 4, 1), strike(:bass, 4, 3)])
-  expect for_drum(attempt, :cymbal) == :idle(left[0])
+  expect for_drum(attempt, :cymbal) == :no_room(left[0], :idle)
 }
 
 // It allows as many moves as hints_win.stet proves to be enough.
@@ -72,7 +73,7 @@ fn follow_hints(take puzzle: Puzzle, mess: [Pin], preferred: Drum) {
   for _ in 0..(attempt.wheels.pins.size + 1) * (2 * attempt.puzzle.known.pins.size + 1) {
     match starting_with(attempt, preferred) else break {
       :unused(pin) => attempt.place([pin])
-      :clash(pin, _) | :no_room(pin) | :idle(pin) => attempt.pull([pin.hole])
+      :clash(pin, _) | :no_room(pin, _) => attempt.pull([pin.hole])
     }
   }
 

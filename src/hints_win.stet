@@ -2,7 +2,7 @@
 // obedient player, with the game's own hints and moves.
 import ./attempt { Attempt }
 import ./card { agree_forever }
-import ./hint { Hint, is_true, spares_finished_drums }
+import ./hint { Hint, is_true, protects_finished_drums }
 import ./wheels { Drum, Pin, sound_alike }
 
 // Takes a hint for each of these drums in turn, and returns whether that won. So the claims cover
@@ -44,14 +44,14 @@ pub fn by_following_hints(edit attempt: Attempt, drums: [Drum]) -> Bool {
 }
 
 fn follow(edit attempt: Attempt, found: Hint) {
-  proved require is_true(found, attempt) and spares_finished_drums(found, attempt)
+  proved require is_true(found, attempt) and protects_finished_drums(found, attempt)
   claim succeeds and attempt.puzzle == (old attempt).puzzle
   claim moves_left(attempt) < moves_left(old attempt)
 
   match found {
     :unused(pin) => place_wanted(edit attempt, pin)
-    :clash(pin, _) | :no_room(pin) => pull_stray(edit attempt, pin)
-    :idle(pin) => pull_idle(edit attempt, pin)
+    :clash(pin, _) | :no_room(pin, :stray) => pull_stray(edit attempt, pin)
+    :no_room(pin, :idle) => pull_idle(edit attempt, pin)
   }
 }
 
@@ -77,7 +77,7 @@ fn pull_stray(edit attempt: Attempt, pin: Pin) {
 }
 
 fn pull_idle(edit attempt: Attempt, pin: Pin) {
-  proved require is_true(:idle(pin), attempt)
+  proved require is_true(:no_room(pin, :idle), attempt)
   claim succeeds and attempt.puzzle == (old attempt).puzzle
   claim strays(attempt) <= strays(old attempt) and wanted(attempt) <= wanted(old attempt)
   claim not is_spent(attempt)
@@ -136,7 +136,7 @@ spec fn moves_left(attempt: Attempt) -> Int {
 }
 
 proof fn a_hint_leaves_a_move(attempt: Attempt, found: Hint) {
-  require is_true(found, attempt), spares_finished_drums(found, attempt)
+  require is_true(found, attempt), protects_finished_drums(found, attempt)
   claim moves_left(attempt) > 0
 
   placed = attempt.wheels.pins
