@@ -1,12 +1,14 @@
-import ./helpers { Position, model_acts, model_cycle, model_drum_slip, model_sounds }
+import ./helpers {
+  Position, attempt_with, model_acts, model_cycle, model_drum_slip, model_sounds, most_hinted_moves,
+  on_tune,
+}
 import ./puzzle { Puzzle }
 import ./tunes
 import ./wheels { Wheels, muffle, strike }
 
 // The nudge, and the replies to asking twice, about the snare in "The Missing Step".
 fn advice(pins: [Pin]) -> List<Text> {
-  var attempt = Attempt.new(tunes.book[2].puzzle()), adviser = Adviser.new()
-  attempt.place([strike(:bass, 5, 1)] + pins)
+  var attempt = on_tune(3, [strike(:bass, 5, 1)] + pins), adviser = Adviser.new()
   adviser.listen_to(:snare)
   [adviser.nudge(attempt) else "no nudge"] + adviser.ask(edit attempt) + adviser.ask(edit attempt)
 }
@@ -134,7 +136,7 @@ fn expect_true_words(edit attempt: Attempt, drum: Drum) -> command.Command? {
 }
 
 fn expect_true_words_until_won(take attempt: Attempt, drum: Drum) {
-  for _ in 0..(attempt.wheels.pins.size + 1) * (2 * attempt.puzzle.known.pins.size + 1) {
+  for _ in 0..most_hinted_moves(attempt) {
     move = expect_true_words(edit attempt, drum) else break
     if move is :place(pins) { attempt.place(pins) }
     if move is :pull(holes) { attempt.pull(holes) }
@@ -173,9 +175,8 @@ test "every word of every hint is true, from drums with idle pins to a win" (
   }
 
   solution = Wheels.of(known)
-  var attempt = Attempt.new(Puzzle.new(solution, u8(max(placed.size - solution.pins.size, 0))))
-  attempt.place(placed)
-  expect_true_words_until_won(attempt, :cymbal)
+  puzzle = Puzzle.new(solution, u8(max(placed.size - solution.pins.size, 0)))
+  expect_true_words_until_won(attempt_with(puzzle, placed), :cymbal)
 }
 
 test "a long list of exceptions wraps, and none is lost" {

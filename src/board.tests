@@ -1,18 +1,14 @@
 import ./helpers {
   Position, model_acts, model_cycle, model_drum_slip, model_followed, model_slip, model_sounds,
+  on_tune,
 }
-import ./puzzle { Puzzle }
 import ./tunes
 import ./wheels { muffle, strike }
 
-fn board(tune_number: Int, pins: [Pin]) -> Text {
-  var attempt = Attempt.new(tunes.book[tune_number - 1].puzzle())
-  attempt.place(pins)
-  draw(attempt, :bass).join("\n")
-}
+fn drawing(attempt: Attempt) -> Text { draw(attempt, :bass).join("\n") }
 
 test "the result is under the card, with wrong beats, muffled beats and each wheel" {
-  expect board(3, [strike(:snare, 2, 2), muffle(:snare, 5, 2)]) == """
+  expect drawing(on_tune(3, [strike(:snare, 2, 2), muffle(:snare, 5, 2)])) == """
     beat             1  2  3  4  5  6  7  8  9  10
     bass   card      x  .  .  .  .  x  .  .  .  .
            yours     .  .  .  .  .  .  .  .  .  .
@@ -28,32 +24,33 @@ test "the result is under the card, with wrong beats, muffled beats and each whe
 }
 
 test "wheels that drift are shown where they first go wrong" {
-  expect board(4, [strike(:bass, 2, 1), muffle(:bass, 3, 3), strike(:snare, 5, 3)]) == """
-    The first 12 beats match, but then the wheels drift against the card.
-    They must agree for 60 beats, until all are back in step.
+  expect drawing(on_tune(4, [strike(:bass, 2, 1), muffle(:bass, 3, 3), strike(:snare, 5, 3)]))
+    == """
+      The first 12 beats match, but then the wheels drift against the card.
+      They must agree for 60 beats, until all are back in step.
 
-    beat             13 14 15 16 17 18 19 20 21 22 23 24
-    bass   card      x  .  .  .  x  .  x  .  .  .  x  .
-           yours     x  .  o  .  x  .  x  .  o  .  x  .
-           wheel 2   s  -  s  -  s  -  s  -  s  -  s  -
-           wheel 3   -  -  m  -  -  m  -  -  m  -  -  m
+      beat             13 14 15 16 17 18 19 20 21 22 23 24
+      bass   card      x  .  .  .  x  .  x  .  .  .  x  .
+             yours     x  .  o  .  x  .  x  .  o  .  x  .
+             wheel 2   s  -  s  -  s  -  s  -  s  -  s  -
+             wheel 3   -  -  m  -  -  m  -  -  m  -  -  m
 
-    snare  card      .  .  x  .  .  .  .  x  .  .  .  .
-           yours     x  .  .  .  .  x  .  .  .  .  x  .
-                     ^     ^        ^     ^        ^
-           wheel 5   s  -  -  -  -  s  -  -  -  -  s  -
+      snare  card      .  .  x  .  .  .  .  x  .  .  .  .
+             yours     x  .  .  .  .  x  .  .  .  .  x  .
+                       ^     ^        ^     ^        ^
+             wheel 5   s  -  -  -  -  s  -  -  -  -  s  -
 
-    Pins: 3 of 4.
-    """
+      Pins: 3 of 4.
+      """
 }
 
 test "a drum that the card leaves out is drawn once it has a pin" {
-  expect not board(1, [strike(:bass, 4, 1)]).contains("cymbal")
-  expect board(1, [strike(:cymbal, 4, 1)]).contains("cymbal")
+  expect not drawing(on_tune(1, [strike(:bass, 4, 1)])).contains("cymbal")
+  expect drawing(on_tune(1, [strike(:cymbal, 4, 1)])).contains("cymbal")
 }
 
 test "a long card wraps, and no beat is lost" {
-  lines = board(10, tunes.book[9].pins).lines().map(line => copy line)
+  lines = drawing(on_tune(10, tunes.book[9].pins)).lines().map(line => copy line)
   expect lines.all(line => line.size <= 80)
   expect lines.filter(line => line.starts_with("beat")).map(line => line.words().get(1))
     == ["1", "61"]
@@ -63,9 +60,7 @@ test "a long card wraps, and no beat is lost" {
 }
 
 test "folding shows a silence as a column" {
-  var attempt = Attempt.new(tunes.book[5].puzzle())
-  attempt.place([strike(:snare, 2, 2)])
-  expect fold(attempt, :snare, 5).join("\n") == """
+  expect fold(on_tune(6, [strike(:snare, 2, 2)]), :snare, 5).join("\n") == """
            snare card       yours
     notch  1  2  3  4  5    1  2  3  4  5
         1  .  x  .  x  .    .  x  .  x  .
@@ -77,15 +72,15 @@ test "folding shows a silence as a column" {
 
 test "a fold fits the screen, and warns if the wheel doesn't divide the card" {
   size: WheelSize = each(2..13)
-  lines = fold(Attempt.new(tunes.book[9].puzzle()), :cymbal, size)
+  lines = fold(on_tune(10, []), :cymbal, size)
   expect lines.all(line => line.size <= 80)
   expect lines.any(line => line.contains("doesn't divide 105")) == (size is not 3 | 5 | 7)
 }
 
 test "drums that drift in different rounds are each shown in their own" {
   // The bass first goes wrong on beat 33, and the snare on beat 21.
-  var attempt = Attempt.new(Puzzle.new(Wheels.of(tunes.book[0].pins), 2))
-  attempt.place(tunes.book[0].pins + [muffle(:bass, 11, 11), muffle(:snare, 11, 10)])
+  pins = tunes.book[0].pins + [muffle(:bass, 11, 11), muffle(:snare, 11, 10)]
+  attempt = on_tune(1, pins, spare_pins: 2)
   drift = "but then the wheels drift against the card."
   expect draw(attempt, :snare)[0] == "The first 12 beats match, {drift}"
   expect draw(attempt, :bass)[0] == "The bass matches for 24 beats, {drift}"
@@ -94,8 +89,8 @@ test "drums that drift in different rounds are each shown in their own" {
 
 test "another drum that slips sooner, but in the same round, leaves the opening lines alone" {
   // The bass first goes wrong on beat 13, and the snare on beat 21.
-  var attempt = Attempt.new(Puzzle.new(Wheels.of(tunes.book[0].pins), 2))
-  attempt.place(tunes.book[0].pins + [muffle(:bass, 11, 2), muffle(:snare, 11, 10)])
+  pins = tunes.book[0].pins + [muffle(:bass, 11, 2), muffle(:snare, 11, 10)]
+  attempt = on_tune(1, pins, spare_pins: 2)
   expect draw(attempt, :snare)[0].starts_with("The first 12 beats match,")
 }
 
@@ -177,8 +172,7 @@ test "every mark and number on the board is true" (position: Position) {
 }
 
 test "every wheel has its row" {
-  tune = tunes.book[each(0..tunes.book.size)]
-  var attempt = Attempt.new(Puzzle.new(Wheels.of(tune.pins), 22))
+  var attempt = on_tune(each(0..tunes.book.size) + 1, [], spare_pins: 22)
   for size in 2..=12 {
     attempt.place([strike(:snare, size, size), muffle(:cymbal, size, 1)])
   }

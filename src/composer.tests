@@ -1,5 +1,4 @@
-import ./attempt { Attempt }
-import ./helpers { rhythm }
+import ./helpers { attempt_with, rhythm }
 import ./wheels { muffle, strike }
 
 test "a made-up puzzle has its level's shape, and is won by its solution" (
@@ -16,10 +15,7 @@ test "a made-up puzzle has its level's shape, and is won by its solution" (
   expect shortest <= puzzle.card.length() <= longest
   expect puzzle.budget == budget
   expect puzzle.card.drums().size == level.drums
-
-  var attempt = Attempt.new(puzzle)
-  attempt.place(puzzle.known.pins)
-  expect attempt.is_won()
+  expect attempt_with(puzzle, puzzle.known.pins).is_won()
 }
 
 test "a number always gives the same card, and other numbers give other cards" {

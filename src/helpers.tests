@@ -1,7 +1,36 @@
 import ./attempt { Attempt }
+import ./command { TuneIndex }
 import ./puzzle { Puzzle }
 import ./tunes
 import ./wheels { Action, Drum, Pin, Wheels }
+
+// The pins go in as one move, so they have to fit the budget.
+pub fn attempt_with(take puzzle: Puzzle, pins: [Pin]) -> Attempt {
+  var attempt = Attempt.new(puzzle)
+  if not pins.is_empty() { attempt.place(pins) }
+  attempt
+}
+
+// The same, on the tune that the player knows by this number. `spare_pins` replaces the tune's own.
+pub fn on_tune(number: Int, pins: [Pin], spare_pins: u8? = none) -> Attempt {
+  tune = tunes.book[number - 1]
+  attempt_with(Puzzle.new(Wheels.of(tune.pins), spare_pins else tune.spare_pins), pins)
+}
+
+// The pins go in one by one, and any that's refused is left out.
+pub fn attempt_with_mess(take puzzle: Puzzle, mess: [Pin]) -> Attempt {
+  var attempt = Attempt.new(puzzle)
+  for pin in mess {
+    attempt.place([pin]) catch :over_budget(_, _) | :no_change {}
+  }
+
+  attempt
+}
+
+// Following the hints wins within this many moves, as hints_win.stet explains and proves.
+pub fn most_hinted_moves(attempt: Attempt) -> Int {
+  (attempt.wheels.pins.size + 1) * (2 * attempt.puzzle.known.pins.size + 1)
+}
 
 // What a drum plays in its first beats, such as "x..x..".
 pub fn rhythm(wheels: Wheels, drum: Drum, beats: Size) -> Text {
@@ -54,20 +83,15 @@ pub fn model_followed(card: [Pin], placed: [Pin], working_on: Drum) -> Drum? {
   none
 }
 
-type TuneNumber = Int where 0 <= it < tunes.book.size
 type Few = List<Pin> where it.size <= 4
 
 // A tune's solution, less a few pins and plus a few others. Wholly random pins would nearly always
 // go wrong within a beat or two.
-pub data Position { tune: TuneNumber, left_out: List<u8>, added: Few }
+pub data Position { tune: TuneIndex, left_out: List<u8>, added: Few }
 
 pub fn Position.attempt(self, spare_pins: u8) -> Attempt {
   solution = tunes.book[@tune].pins
   left_out = @left_out.first_items(3).map(number => solution[Int(number) % solution.size])
-  var attempt = Attempt.new(Puzzle.new(Wheels.of(solution), spare_pins))
-  for pin in solution.filter(pin => not left_out.has(pin)) + @added {
-    attempt.place([pin]) catch :over_budget(_, _) | :no_change {}
-  }
-
-  attempt
+  mess = solution.filter(pin => not left_out.has(pin)) + @added
+  attempt_with_mess(Puzzle.new(Wheels.of(solution), spare_pins), mess)
 }

@@ -1,30 +1,28 @@
+import ./helpers { attempt_with, attempt_with_mess, most_hinted_moves, on_tune }
 import ./puzzle { Puzzle }
 import ./tunes
 import ./wheels { muffle, strike }
 
-// "The Missing Step": bass 5 1, and snare 2 2 muffled by 5 1, with a budget of four.
-fn missing_step(pins: [Pin]) -> Attempt {
-  var attempt = Attempt.new(tunes.book[2].puzzle())
-  attempt.place(pins)
-  attempt
-}
+// Its solution is bass 5 1, and snare 2 2 muffled by 5 1. Its budget is four.
+const missing_step = 3
 
 test "a pulse comes before the silence that trims it, and a drum that's right needs no hint" {
-  bass = missing_step([strike(:bass, 10, 1), strike(:bass, 10, 6)])
+  bass = on_tune(missing_step, [strike(:bass, 10, 1), strike(:bass, 10, 6)])
   expect for_drum(bass, :bass) is none
   expect starting_with(bass, :bass) == :unused(strike(:snare, 2, 2))
-  expect starting_with(missing_step([strike(:snare, 2, 2)]), :snare)
+  expect starting_with(on_tune(missing_step, [strike(:snare, 2, 2)]), :snare)
     == :unused(muffle(:snare, 5, 1))
 }
 
 test "a pin that goes against the card is blamed, even past the card's end" {
-  expect for_drum(missing_step([muffle(:snare, 3, 2)]), :snare) == :clash(muffle(:snare, 3, 2), 1)
-  expect for_drum(missing_step([strike(:bass, 5, 1), strike(:bass, 11, 1)]), :bass)
+  expect for_drum(on_tune(missing_step, [muffle(:snare, 3, 2)]), :snare)
+    == :clash(muffle(:snare, 3, 2), 1)
+  expect for_drum(on_tune(missing_step, [strike(:bass, 5, 1), strike(:bass, 11, 1)]), :bass)
     == :clash(strike(:bass, 11, 1), 11)
 }
 
 test "with no pins left, the drum that took too many gives one up" {
-  attempt = missing_step([
+  attempt = on_tune(missing_step, [
     strike(:snare, 10, 2),
     strike(:bass, 10, 1),
     strike(:bass, 10, 6),
@@ -37,11 +35,11 @@ test "with no pins left, a drum that's right keeps the pins that it needs" {
   // The bass is right, at the cost of the spare pin.
   bass = [strike(:bass, 10, 1), strike(:bass, 10, 6)]
   misplaced = strike(:snare, 2, 1)
-  expect for_drum(missing_step(bass + [misplaced, muffle(:snare, 5, 1)]), :snare)
+  expect for_drum(on_tune(missing_step, bass + [misplaced, muffle(:snare, 5, 1)]), :snare)
     == :no_room(misplaced, :stray)
 
   idle = muffle(:bass, 5, 2)
-  expect for_drum(missing_step(bass + [idle, strike(:snare, 2, 2)]), :snare)
+  expect for_drum(on_tune(missing_step, bass + [idle, strike(:snare, 2, 2)]), :snare)
     == :no_room(idle, :stray)
 }
 
@@ -49,8 +47,7 @@ test "if a finished drum has to come apart, it's the one that took too many pins
   // In "The Dappled Gray", this snare costs no more than the known one, and this bass one pin more.
   snare = [strike(:snare, 2, 2), muffle(:snare, 10, 6)]
   bass = [strike(:bass, 4, 1), strike(:bass, 10, 1), strike(:bass, 10, 6), muffle(:bass, 10, 9)]
-  var attempt = Attempt.new(Puzzle.new(Wheels.of(tunes.book[5].pins), 0))
-  attempt.place(snare[..] + bass)
+  attempt = on_tune(6, snare[..] + bass, spare_pins: 0)
   expect for_drum(attempt, :cymbal) == :no_room(strike(:bass, 10, 1), :stray)
 }
 
@@ -58,19 +55,14 @@ test "idle pins are given up by drum, then by wheel, then by notch" {
   idle = [muffle(:bass, 4, 4), muffle(:bass, 6, 2), muffle(:bass, 6, 4), muffle(:snare, 2, 1)]
   left = idle[each(0..4)..]
   known = Wheels.of(left + [strike(:bass, 2, 1), strike(:cymbal, 3, 1)])
-  var attempt = Attempt.new(Puzzle.new(known, 0))
-  attempt.place(left.reversed() + [strike(:bass, 4, 1), strike(:bass, 4, 3)])
+  placed = left.reversed() + [strike(:bass, 4, 1), strike(:bass, 4, 3)]
+  attempt = attempt_with(Puzzle.new(known, 0), placed)
   expect for_drum(attempt, :cymbal) == :no_room(left[0], :idle)
 }
 
-// It allows as many moves as hints_win.stet proves to be enough.
 fn follow_hints(take puzzle: Puzzle, mess: [Pin], preferred: Drum) {
-  var attempt = Attempt.new(puzzle)
-  for pin in mess {
-    attempt.place([pin]) catch :over_budget(_, _) | :no_change {}
-  }
-
-  for _ in 0..(attempt.wheels.pins.size + 1) * (2 * attempt.puzzle.known.pins.size + 1) {
+  var attempt = attempt_with_mess(puzzle, mess)
+  for _ in 0..most_hinted_moves(attempt) {
     match starting_with(attempt, preferred) else break {
       :unused(pin) => attempt.place([pin])
       :clash(pin, _) | :no_room(pin, _) => attempt.pull([pin.hole])
@@ -105,7 +97,7 @@ test "following the hints wins, though a pin has to go in, come out idle and go 
 }
 
 test "with no pins left, a pin of the wrong kind is swapped and none is given up" {
-  attempt = missing_step([
+  attempt = on_tune(missing_step, [
     strike(:bass, 10, 1),
     strike(:bass, 10, 6),
     strike(:snare, 5, 1),

@@ -1,9 +1,8 @@
-import ./attempt { Attempt }
+import ./helpers { attempt_with }
 
 test "each tune is won by its own pins, and needs every one" {
   tune = book[each(0..book.size)]
-  var attempt = Attempt.new(tune.puzzle())
-  attempt.place(tune.pins)
+  var attempt = attempt_with(tune.puzzle(), tune.pins)
   expect attempt.is_won()
   for pin in tune.pins {
     attempt.pull([pin.hole])
