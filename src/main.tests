@@ -5,8 +5,10 @@ import server/scenarios {
   read_file_bytes, remove_file, run_command, start_command, write_file,
 }
 
+fn on_a_machine(scene: fn()) { scenarios.run(main, autostart: false, scene) }
+
 test "it plays until quit, and reads no further" with scenarios {
-  scenarios.run(main, autostart: false, () => {
+  on_a_machine(() => {
     result = run_command("", input: "strike bass 4 1\r\nstrike snare 6 3\nquit\nhelp\n")
     expect result.exit_code == 0 and result.stderr == ""
     expect result.stdout.starts_with("WHEELS FOR THE BAND ORGAN\n")
@@ -15,7 +17,7 @@ test "it plays until quit, and reads no further" with scenarios {
 }
 
 test "the end of input ends the game, and an unknown option is refused" with scenarios {
-  scenarios.run(main, autostart: false, () => {
+  on_a_machine(() => {
     result = run_command("", input: "undo")
     expect result.exit_code == 0 and result.stdout.ends_with("There's nothing to undo.\n\n")
     expect run_command("--loud").exit_code == 2
@@ -23,15 +25,13 @@ test "the end of input ends the game, and an unknown option is refused" with sce
 }
 
 test "every reply is printed whole and in order" with scenarios {
-  scenarios.run(main, autostart: false, () => {
+  on_a_machine(() => {
     lines: List<Text> = ["tune 10", "s b 3 1", "hint", "hint", "dance", "fold bass 7", "help"]
     var game = Game.new(), expected = game.welcome().join("\n") + "\n\n"
     for line in lines { expected.add(game.respond(line).join("\n") + "\n\n") }
     expect run_command("", input: lines.join("\n")).stdout == expected
   })
 }
-
-fn on_a_machine(scene: fn()) { scenarios.run(main, autostart: false, scene) }
 
 // Plays these lines on the file `book`, and returns all that's printed.
 fn sitting(lines: [Str]) -> Text {
@@ -78,6 +78,8 @@ test "a move that was answered outlasts a kill" with scenarios {
 }
 
 test "whatever fails in a save, the file opens as the old game or the new" with scenarios {
+  // It plays the game again for each fault at each step of a save, which a slow machine may not
+  // finish in the usual time.
   set_time_limit(120s)
   on_a_machine(() => {
     if each(false, true) { _ = sitting(["s s 6 3"]) }

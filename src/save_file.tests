@@ -1,12 +1,10 @@
 import codec
+import ./player { play }
 
 // It has every part of a saved game in it.
 fn sample() -> Saved {
   var game = Game.new()
-  for line in ["hint", "s b 4 1", "s s 6 3", "random hard 29", "m c 5 2", "answer"] {
-    _ = game.respond(line)
-  }
-
+  _ = play(edit game, ["hint", "s b 4 1", "s s 6 3", "random hard 29", "m c 5 2", "answer"])
   game.saved()
 }
 
@@ -51,12 +49,10 @@ const old_file = """
 
 test "a file from an earlier version opens, with its pins, undo history, help and records" {
   var played = Game.new()
-  for line in [
+  _ = play(edit played, [
     "hint", "s b 4 1", "s s 6 3", "tune 2", "answer", "s b 3 1", "s b 4 1", "s s 3 3",
     "random easy 9", "s b 4 1",
-  ] {
-    _ = played.respond(line)
-  }
+  ])
 
   contents = codec.from_base64(old_file.replace("\n", "")) else panic("it isn't base64")
   saved = decode(contents) else panic("it can't be read")
