@@ -1,4 +1,5 @@
 // The two lists of the player's work: the book's tunes, and the random cards in the attic.
+import ./attempt { Attempt }
 import ./shelf { Shelf }
 import ./source { Source }
 import ./tunes
@@ -9,7 +10,8 @@ pub fn contents(shelf: Shelf) -> List<Text> {
     source = Source.tune(index)
     number = "{index + 1}".pad_start(2)
     length = "{tune.puzzle().card.length()}".pad_start(3)
-    row = "{number}  {tune.title.pad_end(24)}{length} beats  {progress(shelf, source)}"
+    status = shelf.find(source).map(attempt => progress(attempt)) else ""
+    row = "{number}  {tune.title.pad_end(24)}{length} beats  {status}"
     lines.push("{marker(shelf, source)} {row}".trim_end())
   }
 
@@ -18,13 +20,13 @@ pub fn contents(shelf: Shelf) -> List<Text> {
 
 pub fn attic(shelf: Shelf) -> List<Text> {
   var rows = List<(Int, Int, Text)>()
-  for source in shelf.sources() {
-    :composed(level, number) = source else continue
-    status = progress(shelf, source)
-    if status.is_empty() { continue }
-    line = "{marker(shelf, source)} random {level.name} {number}: {status}"
-    rows.push((Int(level), number, line))
-  }
+  shelf.for_each_card((source, attempt) => {
+    status = progress(attempt)
+    if source is :composed(level, number) and not status.is_empty() {
+      line = "{marker(shelf, source)} random {level.name} {number}: {status}"
+      rows.push((Int(level), number, line))
+    }
+  })
 
   if rows.is_empty() { return ["You have no work on random cards."] }
   rows.sorted().map(((_, _, line)) => line)
@@ -35,8 +37,7 @@ fn marker(shelf: Shelf, source: Source) -> Str {
 }
 
 // It's empty for a card that has no pin and no record.
-fn progress(shelf: Shelf, source: Source) -> Text {
-  attempt = shelf.find(source) else return ""
+fn progress(attempt: Attempt) -> Text {
   win = attempt.record else return if attempt.wheels.pins.is_empty() { "" } else { "started" }
   used = win.wheels.pins.size
   match win.help {

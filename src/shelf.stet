@@ -42,8 +42,11 @@ pub fn Shelf.new() -> Shelf {
 // The work on the card that the player is on.
 pub fn Shelf.current(self) -> edit Attempt { @attempt }
 
-// Every card that the player has turned to, in no particular order.
-pub fn Shelf.sources(self) -> List<Source> { @others.keys() + [@source] }
+// Visits every card that the player has turned to, in no particular order.
+pub fn Shelf.for_each_card(self, visit: fn(Source, Attempt)) {
+  for source, attempt in @others { visit(source, attempt) }
+  visit(@source, @attempt)
+}
 
 pub fn Shelf.find(self, source: Source) -> read Attempt? {
   claim result == @work_on(source)
