@@ -14,10 +14,11 @@ None.
 4. I never have more pins on the wheels than the budget allows, even by `undo` or from a saved file.
 5. A command that's refused changes nothing, and a file that's refused is left as it was.
 6. A move happens whole or not at all, however many notches it names. It changes only what I named,
-   and one `undo` brings back exactly the pins that I had. Within the budget, placing or pulling is
-   refused only if it would change nothing, or would pull from an empty hole.
-7. Within the budget, `fill` is refused only if the drum already matches the card. Once it's
-   accepted, that drum plays the card on every beat, however long the organ runs.
+   and one `undo` brings back exactly the pins that I had. Within the budget, placing, pulling or
+   clearing is refused just when it would change nothing, or would pull from an empty hole.
+7. Within the budget, `fill` is refused just when the drum already matches the card. Once it's
+   accepted, that drum plays the card on every beat, however long the organ runs, and no other
+   drum's pins have changed.
 8. The advice on a move over the budget works. If I name more different notches than the whole
    budget, I'm told to name fewer. Otherwise I'm told how many pins to pull from holes that I didn't
    name, or for `fill`, "from the other drums". There are always that many to pull, any of them will
